@@ -1,6 +1,7 @@
 // The game's command line, and all of its reading and printing.
 import cli
 import random
+import ./favors
 import ./lane
 import ./scenery
 
@@ -17,5 +18,6 @@ fn main() -> u8 {
   var rng = random.new(seed)
   Console.print("NEITHER TRACTOR WILL REVERSE (seed {seed})\n")
   Console.print(scenery.describe(lane.draw(edit rng, :april, :vet)))
+  Console.print("\n{scenery.debts(favors.draw(edit rng))}")
   0
 }

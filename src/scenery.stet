@@ -1,4 +1,5 @@
 // Tells the player what can be seen from the tractor seat.
+import ./favors { Deed, Ledger }
 import ./lane { Errand, Lane, Weather }
 import ./page
 
@@ -48,4 +49,16 @@ pub fn describe(lane: Lane) -> Text {
     page.paragraph(yours.join(" ")),
     page.paragraph(his.join(" ")),
   ].join("\n\n")
+}
+
+fn titles(deeds: [Deed]) -> Text {
+  if deeds.is_empty() { "nothing" } else { deeds.map(deed => deed.title).join("; ") }
+}
+
+pub fn debts(ledger: Ledger) -> Text {
+  tally = ledger.tally(:player)
+  [
+    page.hanging("He owes you for: ", "{titles(tally.owed)}."),
+    page.hanging("You owe him for: ", "{titles(tally.owing)}."),
+  ].join("\n")
 }
