@@ -1,0 +1,206 @@
+// Finds what a typed line is about. What it implies is for the neighbor to work out.
+import ./clauses { Clause }
+import ./favors { Deed, Favor, Ledger }
+import ./lane { Lane, Load, Side, Weather }
+
+pub type Ease = easy | hard
+
+pub type Remark =
+  | weather(Weather)
+  | load(Side)
+  | gate(Side, Ease?)      // The ease is none if the speaker didn't say near or far.
+  | reversing(Side, Ease)  // about backing up in general
+  | hill
+  | cab
+  | hurry(Side)
+  | leisure(Side)
+  | favor(Favor)
+  | silence
+  | small_talk
+
+// A line makes one remark. If it touches on several topics, the first of these is the one he hears.
+pub fn read(line: Str, lane: Lane, ledger: Ledger) -> Remark {
+  said = clauses.split(line)
+  if said.is_empty() and line.has('.') { return :silence }
+
+  named_favor(said, ledger)
+    else first_in(said, clause => weather(clause, lane.sky))
+    else first_in(said, gate)
+    else first_in(said, hill_or_cab)
+    else first_in(said, clause => load(clause, lane))
+    else first_in(said, time)
+    else first_in(said, reversing)
+    else first_in(said, clause => any_favor(clause, ledger))
+    else :small_talk
+}
+
+fn first_in(said: [Clause], topic: fn(Clause) -> Remark?) -> Remark? {
+  for clause in said {
+    if topic(clause) is some(remark) { return remark }
+  }
+
+  none
+}
+
+table weather_words(weather: Weather) -> Str {
+  :rain => """
+    rain*, shower*, drizzl*, cloud*, overcast, storm*, thunder*, lightning, wet, damp, pour*,
+    downpour, spitting, hail*, umbrella, ducks, cats ., soak*, drench*
+    """
+  :heat => "hot*, heat*, warm*, scorch*, swelter*, boiling, baking, roasting, muggy, humid, drought"
+  :cold => """
+    cold*, frost*, freez*, frozen, chill*, nip*, parky, snow*, sleet*, blizzard, ice, icy, bitter,
+    brisk, cool*, wintry, winter
+    """
+  :wind => "wind, winds, windy, gale*, gust*, breez*, blow*, bluster*, squall*, hurricane, tornado"
+  :fog  => "fog*, mist, mists, misty, murk*, haze, hazy, gloom*, dark*, visibility, pea soup*"
+  :mud  => "mud*, puddle*, slippy, slippery, boggy, flood*, sodden, underfoot"
+  :fine => "sun, sunny, sunshine, blue sky, blue skies, mild, balmy, dry spell, brighten*"
+}
+
+const no_rain = "not a cloud, no rain, no sign of rain, stopped raining, not going to rain"
+const praise = "lovely, nice, fine, grand, beautiful, glorious, pleasant, gorgeous, perfect, dry"
+const the_day = "day, morning, afternoon, evening, weather, out ., today, sky"
+const any_weather = """
+  weather*, sky, skies, forecast*, barometer, climate, temperature, degrees, air, dew, thaw*,
+  day for it, what a day, awful day, miserable, filthy day, grey, gray
+  """
+
+fn weather(clause: Clause, sky: Weather) -> Remark? {
+  if clause.has(no_rain) { return :weather(:fine) }
+  if Weather.all.first_where(kind => clause.has(weather_words(kind))) is some(kind) {
+    return :weather(kind)
+  }
+
+  if clause.has(praise) and clause.has(the_day) and not clause.is_negative() {
+    return :weather(:fine)
+  }
+
+  if clause.has(any_weather) { :weather(sky) } else { none }
+}
+
+const gate_words = "gate*, orchard, chapel, passing place, layby, lay by, way back, yards"
+
+fn gate(clause: Clause) -> Remark? {
+  if not clause.has(gate_words) { return none }
+
+  side: Side = if clause.has("orchard, behind me") {
+    :player
+  } else if clause.has("chapel, behind you") {
+    :neighbor
+  } else {
+    clause.owner(gate_words) else :neighbor
+  }
+
+  :gate(
+    side,
+    ease(clause, "near*, close*, handy, only, right behind", "far, long, mile*, fair way"),
+  )
+}
+
+// Returns none if the clause has neither kind of word.
+fn ease(clause: Clause, if_easy: Str, if_hard: Str) -> Ease? {
+  is_hard = clause.has(if_hard)
+  if not is_hard and not clause.has(if_easy) { return none }
+
+  if is_hard != clause.is_negative() { :hard } else { :easy }
+}
+
+fn hill_or_cab(clause: Clause) -> Remark? {
+  if clause.has("hill*, uphill, downhill, slope*, steep*, gradient") { return :hill }
+  if clause.has("cab, cabs, roof") { :cab } else { none }
+}
+
+table load_words(load: Load) -> Str {
+  :lambs  => "lamb*, sheep, flock, animals, stock"
+  :ewes   => "ewe, ewes, sheep, flock, fleece*, animals, stock"
+  :milk   => "milk, churn*"
+  :geese  => "geese, goose, birds, crates"
+  :hay    => "hay, wagon"
+  :barley => "barley, grain, corn"
+  :straw  => "straw, rope, tower"
+  :muck   => "muck*, manure, dung, spreader, smell*"
+  :logs   => "log, logs, timber, firewood, wood, axle"
+  :seed   => "seed*, sack*"
+  :dog    => "dog*, collie, empty"
+}
+
+const any_load = "load*, trailer*, cargo, bales, haul*, carrying, heavy"
+
+fn load(clause: Clause, lane: Lane) -> Remark? {
+  sides = Side.all.filter(side => clause.has(load_words(lane.tractor(side).load)))
+  if sides is [side] { return :load(side) }
+  if sides.is_empty() and not clause.has(any_load) { return none }
+
+  :load(clause.owner("{any_load}, {load_words(lane.player.load)}") else :player)
+}
+
+// "No hurry" and "I haven't got all day" turn these two around.
+const haste = "hurr*, rush*, busy, pressed, urgent*"
+const idleness = """
+  all day, all afternoon, plenty of time, all the time, time to spare, got time, have time,
+  your time, nowhere to, day off, can wait
+  """
+const engagement = """
+  late, due, appointment, waiting, expected, the time, clock, oclock, getting on, somewhere to be,
+  places to be, vet, vets, bank, auction, bull, dentist, tooth
+  """
+
+fn time(clause: Clause) -> Remark? {
+  if clause.has("slippers") { return :leisure(:neighbor) }
+  if clause.has("your tie, nice tie, a tie, that tie, smart tie") { return :hurry(:neighbor) }
+
+  side = clause.owner("{haste}, {idleness}, {engagement}") else :player
+  if clause.has(haste) or clause.has(idleness) {
+    return if clause.has(haste) != clause.is_negative() { :hurry(side) } else { :leisure(side) }
+  }
+
+  if clause.has(engagement) { :hurry(side) } else { none }
+}
+
+const reversing_words = "revers*, backing, back up, backward*, mirror*, gear*, clutch"
+const easy_words = "easy, easier, easily, good, better, well, beautifully, dab hand, expert"
+const hard_words = "hard*, tricky, difficult, awkward, bad, terrible, impossible, broken"
+
+fn reversing(clause: Clause) -> Remark? {
+  if not clause.has(reversing_words) { return none }
+
+  side = clause.owner(reversing_words) else :player
+  usual: Ease = if side is :player or clause.is_negative() { :hard } else { :easy }
+  :reversing(side, ease(clause, easy_words, hard_words) else usual)
+}
+
+table deed_words(deed: Deed) -> Str {
+  :ram                => "ram, rams, tup"
+  :baler              => "baler*"
+  :ladder             => "ladder*"
+  :ditch              => "ditch*, tow, towed, pulled you out, pulled me out"
+  :calving            => "calving, calf, calves, calved, heifer"
+  :wedding            => "wedding*, meadow, marquee, married"
+  :chimney            => "chimney*, fire"
+  :april_reversal     => "april, backed up, reversed, last time"
+  :july_reversal      => "july, backed up, reversed, last time"
+  :september_reversal => "september, backed up, reversed, last time"
+  :december_reversal  => "december, backed up, reversed, last time"
+}
+
+// Where the words fit several favors, they're taken to mean one that hasn't been spent.
+fn likeliest_favor(ledger: Ledger, fits: fn(Favor) -> Bool) -> Remark? {
+  found = Deed.all.filter_map(deed => ledger.find(deed)).filter(fits)
+  favor = found.first_where(favor => ledger.is_open(favor)) else found.first()
+  :favor(try favor)
+}
+
+fn named_favor(said: [Clause], ledger: Ledger) -> Remark? {
+  likeliest_favor(ledger, favor => said.any(clause => clause.has(deed_words(favor.deed))))
+}
+
+fn any_favor(clause: Clause, ledger: Ledger) -> Remark? {
+  if not clause.has("favor*, favour*, owe, owes, owed, debt*, good turn, remember*, lent") {
+    return none
+  }
+
+  is_owing = clause.has("i owe, i still owe, you did me, you lent, you helped, your debt .")
+  by: Side = if is_owing { :neighbor } else { :player }
+  likeliest_favor(ledger, favor => favor.by == by)
+}

@@ -1,0 +1,71 @@
+import ./samples
+
+fn heard(line: Str) -> Remark { read(line, samples.july, samples.ledger()) }
+
+test "the weather" {
+  expect heard("Looks like rain.") == :weather(:rain)
+  expect heard("Nice weather for ducks") == :weather(:rain)
+  expect heard("It's raining cats and dogs") == :weather(:rain)
+  expect heard("Warm one, isn't it?") == :weather(:heat)
+  expect heard("Bit PARKY") == :weather(:cold)
+  expect heard("The wind's getting up") == :weather(:wind)
+  expect heard("Mist on the tops") == :weather(:fog)
+  expect heard("Muddy, this lane") == :weather(:mud)
+  expect heard("Lovely day") == :weather(:fine)
+  expect heard("Not a cloud in the sky") == :weather(:fine)
+  expect heard("Funny old weather") == :weather(samples.july.sky)
+}
+
+test "the weather is heard ahead of a load or a gate" {
+  expect heard("All this hay, and clouds over the gate") == :weather(:rain)
+}
+
+test "loads" {
+  expect heard("That's a fine lot of hay") == :load(:player)
+  expect heard("The sheep look well") == :load(:neighbor)
+  expect heard("That's a fine load") == :load(:neighbor)
+  expect heard("This trailer's a pig to reverse") == :load(:player)
+  expect heard("How are the geese?") == :small_talk
+}
+
+test "gates, hills and reversing" {
+  expect heard("They've painted the chapel gate") == :gate(:neighbor, none)
+  expect heard("I see there's a handy gate behind you") == :gate(:neighbor, :easy)
+  expect heard("Your gate isn't far") == :gate(:neighbor, :easy)
+  expect heard("It's a long way back to the orchard") == :gate(:player, :hard)
+  expect heard("Steep, that") == :hill
+  expect heard("I miss having a cab") == :cab
+  expect heard("I can't reverse") == :reversing(:player, :hard)
+  expect heard("I was never good at reversing") == :reversing(:player, :hard)
+  expect heard("You can reverse more easily") == :reversing(:neighbor, :easy)
+}
+
+test "hurry and leisure" {
+  expect heard("The vet's coming at two") == :hurry(:player)
+  expect heard("I mustn't be late") == :hurry(:player)
+  expect heard("I haven't got all day") == :hurry(:player)
+  expect heard("I'm in no rush") == :leisure(:player)
+  expect heard("I expect you're in no hurry") == :leisure(:neighbor)
+  expect heard("Comfortable, those slippers?") == :leisure(:neighbor)
+  expect heard("You look busy") == :hurry(:neighbor)
+}
+
+test "favors" {
+  expect heard("How's that ram doing?") == :favor(samples.ram)
+  expect heard("Wet night, when I was in the ditch") == :favor(samples.ditch)
+  expect heard("One good turn deserves another") == :favor(samples.ram)
+  expect heard("I know I owe you") == :favor(samples.ditch)
+  expect heard("Lovely wedding") == :small_talk
+}
+
+test "a vague reminder passes over a spent favor, but a named one doesn't" {
+  var ledger = samples.ledger()
+  ledger.call_in(samples.ram)
+  expect read("You owe me", samples.july, ledger) == :favor(samples.baler)
+  expect read("That ram", samples.july, ledger) == :favor(samples.ram)
+}
+
+test "silence and small talk" {
+  expect heard("...") == :silence
+  expect heard(each("Good morning", "How's the wife?", "42", "?", "日本語")) == :small_talk
+}
