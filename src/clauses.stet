@@ -46,6 +46,8 @@ pub fn Clause.before(self, vocabulary: Str) -> Clause? {
 
 pub fn Clause.is_empty(self) -> Bool { @text == " . " }
 
+pub fn Clause.is_one_word(self) -> Bool { @text.count(" ") == 3 }
+
 pub fn Clause.ends_with(self, vocabulary: Str) -> Bool {
   vocabulary.split(',').any(phrase => @text.ends_with("{pattern(phrase)}. "))
 }

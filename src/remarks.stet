@@ -1,4 +1,5 @@
 // Finds what a typed line is about. What it implies is for the neighbor to work out.
+import ./bluntness
 import ./clauses { Clause }
 import ./favors { Deed, Favor, Ledger }
 import ./lane { Lane, Load, Side, Weather }
@@ -15,6 +16,8 @@ pub type Remark =
   | hurry(Side)
   | leisure(Side)
   | favor(Favor)
+  | demand
+  | offer
   | silence
   | small_talk
 
@@ -22,6 +25,8 @@ pub type Remark =
 pub fn read(line: Str, lane: Lane, ledger: Ledger) -> Remark {
   said = clauses.split(line)
   if said.is_empty() and line.has('.') { return :silence }
+  if said.any(bluntness.is_demand) { return :demand }
+  if said.any(bluntness.is_offer) { return :offer }
 
   named_favor(said, ledger)
     else first_in(said, clause => weather(clause, lane.sky))

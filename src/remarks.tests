@@ -69,3 +69,55 @@ test "silence and small talk" {
   expect heard("...") == :silence
   expect heard(each("Good morning", "How's the wife?", "42", "?", "日本語")) == :small_talk
 }
+
+test "asking outright, however politely" {
+  line = each(
+    "Back up!",
+    "MOVE",
+    "Please reverse.",
+    "Get out of my way",
+    "You reverse.",
+    "Let me past",
+    "Could you possibly back up?",
+    "Would you mind reversing?",
+    "Why don't you just move over",
+    "It's going to rain, so shift that thing",
+    "I'd like you to give way",
+    "Can I get past?",
+    "You'll have to back up, Thwaite",
+    "Would you mind letting me through?",
+  )
+  expect heard(line) == :demand
+}
+
+test "offering to back up" {
+  line = each(
+    "After you.",
+    "I'll back up",
+    "Shall I reverse?",
+    "I suppose I'd better move",
+    "I give way",
+    "Oh, let me back up",
+    "I'll let you past",
+  )
+  expect heard(line) == :offer
+}
+
+test "talk of moving that's neither a demand nor an offer" {
+  line = each(
+    "I can't back up",
+    "I'll be late if I back up",
+    "I don't think I can reverse",
+    "You reverse beautifully",
+    "Reverse gear is broken",
+    "I'll move the hay tomorrow",
+    "After you lent me the ladder",
+    "I can reverse easily",
+    "I won't budge",
+    "Why should I move?",
+    "I backed up for you",
+    "Back in April it rained",
+    "I'm not going to reverse",
+  )
+  expect heard(line) is not (:demand | :offer)
+}
