@@ -1,0 +1,54 @@
+// What a line means to Thwaite, and how it moves his opinion. A line's meaning is all that he acts
+// on, and all that its translation is made from.
+import ./favors { Favor }
+import ./hints { Ground, Hint }
+import ./lane { Side }
+
+pub type Meaning =
+  // Either farmer can mean these.
+  | hints(Hint)
+  | calls_in(Favor)
+  | nothing
+  // Only the player is taken to mean these.
+  | repeats(Hint)
+  | fibs(Hint)       // a hint that Thwaite doesn't believe
+  | harps_on(Favor)  // a favor that has been spent
+  | waits
+  | demands
+  | offers
+  // Only Thwaite means these.
+  | stands_firm
+  | bears_grudge
+  | stalls
+  | ends(Ending)
+
+pub table Ending | reverser: Side {
+  gives_way      | :neighbor
+  prevails       | :player
+  is_obliged     | :player  // The player offered without being beaten, which is a favor.
+  is_offended    | :player
+}
+
+// How far a meaning moves one question. Points above zero are toward the player's right of way.
+pub data Effect { ground: Ground, points: Int }
+
+fn toward(side: Side, points: Int) -> Int {
+  if side is :player { points } else { -points }
+}
+
+pub fn Meaning.effect(self) -> Effect? {
+  match self {
+    :hints(hint) => Effect { ground: hint.reason.ground, points: toward(hint.helps(), hint.weight) }
+    :calls_in(favor) => Effect { ground: :debt, points: toward(favor.by, favor.deed.worth) }
+    :fibs(hint) => Effect { ground: hint.reason.ground, points: -1 }
+    :harps_on(_) => Effect { ground: :debt, points: -1 }
+    :bears_grudge => Effect { ground: :debt, points: -2 }
+    :nothing | :repeats(_) | :waits | :demands | :offers | :stands_firm | :stalls | :ends(_) => none
+  }
+}
+
+pub fn Meaning.points(self) -> Int { @effect()?.points else 0 }
+
+pub fn Meaning.points_on(self, ground: Ground) -> Int {
+  if @effect() is some(effect) and effect.ground == ground { effect.points } else { 0 }
+}

@@ -1,0 +1,65 @@
+// Thwaite's mind during one meeting: what he makes of a remark, and where he thinks they stand.
+import ./favors { Ledger }
+import ./hints { Hint }
+import ./lane { Lane }
+import ./meanings { Meaning }
+import ./remarks { Remark }
+
+pub data Mind {
+  lane: Lane,
+  is_wary: Bool = false,  // He has caught the player pretending to be in a hurry.
+  hurry: Int = 0,
+  reversing: Int = 0,
+  debt: Int = 0,
+  raised: List<Hint> = [],  // A hint counts once in a meeting, whoever drops it.
+}
+
+// Above zero, he thinks that the player has the better claim to the lane.
+pub fn Mind.lead(self) -> Int { @hurry + @reversing + @debt }
+
+pub fn Mind.absorb(edit self, meaning: Meaning) {
+  @hurry += meaning.points_on(:hurry)
+  @reversing += meaning.points_on(:reversing)
+  @debt += meaning.points_on(:debt)
+  if meaning is :hints(hint) { @raised.push(hint) }
+}
+
+pub fn Mind.interpret(self, remark: Remark, ledger: Ledger) -> Meaning {
+  // He hears a hint in any remark about the weather, even if it's one that he has heard before.
+  claim if remark is :weather(_) { result is :hints(_) | :repeats(_) }
+
+  claim if result is :calls_in(favor) { ledger.is_open(favor) }
+  claim if remark is :favor(favor) and ledger.is_open(favor) { result == :calls_in(favor) }
+
+  match remark {
+    :weather(weather) => @believe(hints.of_weather(@lane, weather))
+    :load(side) => @believe(hints.of_load(@lane, side))
+    :gate(side, none) => @believe(hints.of_gate(@lane, side))
+    :gate(side, some(ease)) => {
+      hint = hints.make(@lane, side, if ease is :easy { :near_gate } else { :far_gate })
+      @weigh(hint, is_credible: hint == hints.of_gate(@lane, side))
+    }
+    :reversing(side, :easy) => @believe(hints.make(@lane, side, :skilled))
+    :reversing(side, :hard) => @believe(hints.make(@lane, side, :clumsy))
+    :hill => @believe(hints.make(@lane, @lane.hill_behind, :uphill))
+    :cab => @believe(hints.make(@lane, @lane.without_cab, :exposed))
+    :hurry(side) => @weigh(hints.make(@lane, side, :busy), is_credible: not @is_wary)
+    :leisure(side) => {
+      @weigh(hints.make(@lane, side, :idle), is_credible: @lane.neighbor.errand is none)
+    }
+    :favor(favor) => if ledger.is_open(favor) { :calls_in(favor) } else { :harps_on(favor) }
+    :demand => :demands
+    :offer => :offers
+    :silence => :waits
+    :small_talk => :nothing
+  }
+}
+
+fn Mind.believe(self, hint: Hint) -> Meaning {
+  if @raised.has(hint) { :repeats(hint) } else { :hints(hint) }
+}
+
+// He never questions a hint that suits him.
+fn Mind.weigh(self, hint: Hint, is_credible: Bool) -> Meaning {
+  if is_credible or hint.helps() is :neighbor { @believe(hint) } else { :fibs(hint) }
+}
