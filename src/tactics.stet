@@ -1,0 +1,57 @@
+// Chooses what Thwaite means by his reply. The words come later.
+import ./favors { Favor, Ledger }
+import ./hints
+import ./meanings { Meaning }
+import ./mind { Mind }
+
+// A lead of this much settles the matter, once the one who's behind has had a chance to answer.
+const decisive_lead = 5
+
+// `heard` is the meaning of the player's last line, which `mind` has already absorbed.
+pub fn reply(mind: Mind, ledger: Ledger, heard: Meaning, is_time_up: Bool) -> Meaning {
+  claim result is :hints(_) | :calls_in(_) | :nothing | :stalls | :ends(_)
+  claim if result is :calls_in(favor) { ledger.is_open(favor) }
+
+  lead = mind.lead()
+  if heard is :nothing { return :nothing }
+  if heard is :demands { return :ends(:is_offended) }
+  if heard is :offers {
+    return :ends(if lead >= 0 { :is_obliged } else { :prevails })
+  }
+
+  if is_time_up {
+    return :ends(if lead > 0 { :gives_way } else { :prevails })
+  }
+
+  if lead <= -decisive_lead { return :ends(:prevails) }
+
+  answer = best_answer(mind, ledger, heard) else {
+    return if lead > 0 { :ends(:gives_way) } else { :stalls }
+  }
+
+  if lead + answer.points() >= decisive_lead { :ends(:gives_way) } else { answer }
+}
+
+// He likes to answer a favor with a favor. Otherwise he spends one only if he has somewhere to be,
+// and a hint wouldn't bring him level.
+fn best_answer(mind: Mind, ledger: Ledger, heard: Meaning) -> Meaning? {
+  hint = best_hint(mind, heard)
+  is_challenged = heard is :calls_in(called) and called.by is :player and mind.lead() > 0
+  is_pressed = mind.lane.neighbor.errand is not none and mind.lead() > (hint?.weight else 0)
+  if (is_challenged or is_pressed) and best_favor(ledger) is some(favor) { return :calls_in(favor) }
+
+  :hints(try hint)
+}
+
+// He prefers to stay on the question that the player raised.
+fn best_hint(mind: Mind, heard: Meaning) -> hints.Hint? {
+  ground = heard.effect()?.ground
+  hints.available(mind.lane, :neighbor)
+    .filter(hint => not mind.raised.has(hint))
+    .max_by(hint => 2 * hint.weight + if hint.reason.ground == ground { 3 } else { 0 })
+}
+
+fn best_favor(ledger: Ledger) -> Favor? {
+  deed = try ledger.tally(:neighbor).owed.max_by(deed => deed.worth)
+  Favor { deed, by: :neighbor }
+}

@@ -1,0 +1,51 @@
+import ./lane { Lane, Tractor }
+import ./samples { july }
+
+const in_slippers = Lane { ..july, neighbor: Tractor { ..july.neighbor, errand: none } }
+const about_rain: Meaning = :hints(hints.of_weather(july, :rain))
+const about_hay: Meaning = :hints(hints.of_load(july, :player))
+
+fn answer(lead: Int, heard: Meaning, lane: Lane = july, is_time_up: Bool = false) -> Meaning {
+  reply(Mind { lane, hurry: lead }, samples.ledger(), heard, is_time_up)
+}
+
+test "he answers on the question that was raised" {
+  expect answer(1, about_rain) is :hints(hint) and hint.reason.ground == :hurry
+  expect answer(1, about_hay) == :hints(hints.of_gate(july, :player))
+}
+
+test "he spends a favor to answer one, or when he's pressed and has somewhere to be" {
+  expect answer(2, :calls_in(samples.ram), in_slippers) == :calls_in(samples.ditch)
+  expect answer(0, :calls_in(samples.ram)) is :hints(_)
+  expect answer(3, about_rain) == :calls_in(samples.ditch)
+  expect answer(2, about_rain) is :hints(_)
+  expect answer(3, about_rain, in_slippers) is :hints(_)
+}
+
+test "a decisive lead ends it, and he doesn't waste a favor on a lost cause" {
+  expect answer(7, about_rain) == :calls_in(samples.ditch)
+  expect answer(8, about_rain) == :ends(:gives_way)
+  expect answer(-4, about_rain) is :hints(_)
+  expect answer(-5, about_rain) == :ends(:prevails)
+}
+
+test "with nothing left to say, he gives way if he's behind" {
+  mind = Mind { lane: july, raised: hints.available(july, :neighbor) }
+  expect reply(mind, Ledger.new(), :waits, false) == :stalls
+  expect reply(Mind { ..mind, debt: 1 }, Ledger.new(), :waits, false) == :ends(:gives_way)
+}
+
+test "when time is up, a tie goes to Thwaite" {
+  expect answer(1, :waits, is_time_up: true) == :ends(:gives_way)
+  expect answer(0, :waits, is_time_up: true) == :ends(:prevails)
+}
+
+test "a demand loses, and an offer is a favor unless the player was losing" {
+  expect answer(9, :demands) == :ends(:is_offended)
+  expect answer(0, :offers) == :ends(:is_obliged)
+  expect answer(-1, :offers) == :ends(:prevails)
+}
+
+test "he takes no advantage of small talk" {
+  expect answer(each(-9, 0, 9), :nothing, is_time_up: each(false, true)) == :nothing
+}
