@@ -1,9 +1,11 @@
-// The game's command line, and all of its reading and printing.
+// The game's command line.
 import cli
+import io
 import random
 import ./favors
 import ./lane
-import ./scenery
+import ./meeting { Meeting }
+import ./session
 
 // Negotiate a narrow lane with a farmer who says everything indirectly.
 data Options {
@@ -16,8 +18,13 @@ fn main() -> u8 {
   options = cli.read<Options>("tractors") catch e { return cli.report(e) }
   seed = options.seed else u32(Random.below(100_000))
   var rng = random.new(seed)
-  Console.print("NEITHER TRACTOR WILL REVERSE (seed {seed})\n")
-  Console.print(scenery.describe(lane.draw(edit rng, :april, :vet)))
-  Console.print("\n{scenery.debts(favors.draw(edit rng))}")
+  session.show("NEITHER TRACTOR WILL REVERSE (seed {seed})")
+  session.show(session.help)
+  var ledger = favors.draw(edit rng), input = io.stdin()
+  var meeting = Meeting.new(lane.draw(edit rng, :april, :vet), false, false, seed)
+  session.play_meeting(edit meeting, edit ledger, edit input) catch e {
+    return io.report(1, "tractors: {e}")
+  }
+
   0
 }

@@ -1,5 +1,5 @@
 // These tests run the real main on a simulated machine.
-import server/scenarios { run_command }
+import server/scenarios { becomes_true, run_command, start_command }
 
 fn with_game(scene: fn()) { scenarios.run(main, autostart: false, scene) }
 
@@ -15,5 +15,43 @@ test "a seed deals the same lane again" with scenarios {
 test "a seed that isn't a number in range is refused" with scenarios {
   with_game(() => {
     expect run_command("--seed {each("x", "-1", "4294967296")}").exit_code == 2
+  })
+}
+
+fn play(input: Str) -> Text {
+  game = run_command("--seed 7", input: input)
+  expect game.exit_code == 0 and game.stderr == ""
+  game.stdout
+}
+
+test "he answers each line as it's typed, and translates only at the end" with scenarios {
+  with_game(() => {
+    game = start_command("--seed 7")
+    expect becomes_true(1s, () => game.stdout().count("Thwaite: ") == 1)
+    game.type_text("Lovely day.\n")
+    expect becomes_true(1s, () => game.stdout().count("Thwaite: ") == 2)
+    expect game.stdout().ends_with("\n") and not game.stdout().contains(" = ")
+
+    game.type_text("Back up!\n")
+    expect becomes_true(1s, () => game.stdout().contains("His reckoning"))
+    expect game.stdout().contains("You: \"Lovely day.\"\n       = I'm enjoying this.")
+    expect game.stdout().count("\n       = ") == 5
+    game.close_input()
+    expect game.wait_for_exit(1s) == 0
+  })
+}
+
+test "commands and blank lines aren't remarks" with scenarios {
+  with_game(() => {
+    output = play("\nhelp\n  LOOK \nfavors\nquit\nLovely day.\n")
+    expect output.count("You can also type") == 2 and output.count("You meet Thwaite") == 2
+    expect output.count("He owes you for") == 2
+    expect not output.contains("You: ") and output.contains("walk home")
+  })
+}
+
+test "control characters aren't printed back" with scenarios {
+  with_game(() => {
+    expect play("\u{1b}[2Jrain\tagain\r\n").contains("You: \"\u{fffd}[2Jrain again\"")
   })
 }

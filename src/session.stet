@@ -1,0 +1,68 @@
+// Plays the game on standard input and output, a whole line at a time.
+import io
+import printf
+import unicode
+import ./favors { Ledger }
+import ./meeting { Meeting }
+import ./narration
+import ./page
+import ./remarks
+import ./scenery
+import ./translation
+
+pub const help = """
+  One of you has to back up, and asking outright would be unforgivable. So make
+  remarks, one to a line. He is weighing who is in more of a hurry, who can
+  reverse more easily, and who owes whom. Mind that you don't make his case.
+
+    the weather    Looks like rain.          He will hear a hint in it.
+    loads          That's a light load.      Yours or his.
+    the lane       Handy, that chapel gate.  Also the hill, or a cab.
+    the time       I mustn't be late.        Or ask if he's in no rush.
+    old favors     How's that ladder?        Each can be called in only once.
+    giving way     After you.                A favor, unless you were losing.
+    silence        ...
+
+  You can also type look, favors, help or quit.
+  """
+
+// Prints a block of lines, and a blank line after it.
+pub fn show(block: Str) { Console.print("{block}\n") }
+
+// Returns none if the player has typed quit, or the input has ended.
+fn next_line(edit input: io.Reader) -> Text? {
+  bytes = try input.read_line()
+  typed = printf.replace_control_chars(bytes.utf8_lossy().replace("\t", " "))
+  line = unicode.trim(typed)
+  if line.equals_no_case_ascii("quit") { none } else { line }
+}
+
+// Plays until somebody backs up or the player leaves, and then reprints the conversation.
+pub fn play_meeting(edit meeting: Meeting, edit ledger: Ledger, edit input: io.Reader) {
+  lane = meeting.mind.lane
+  show(scenery.describe(lane))
+  show(scenery.debts(ledger))
+  show(narration.speech(meeting.lines[0]))
+
+  while meeting.ending is none {
+    line = next_line(edit input) else {
+      show("You climb down and walk home. The tractors are believed to be there still.")
+      break
+    }
+
+    match line.lower_ascii() {
+      "" => {}
+      "help" | "?" => show(help)
+      "look" => show(scenery.describe(lane))
+      "favors" | "favours" => show(scenery.debts(ledger))
+      else => {
+        meeting.exchange(line, remarks.read(line, lane, ledger), edit ledger)
+        show("\n{narration.exchange(meeting)}")
+      }
+    }
+  }
+
+  show(page.heading("What was meant"))
+  show(translation.reprint(meeting.lines))
+  show(translation.reckoning(meeting.mind))
+}
