@@ -55,3 +55,19 @@ test "control characters aren't printed back" with scenarios {
     expect play("\u{1b}[2Jrain\tagain\r\n").contains("You: \"\u{fffd}[2Jrain again\"")
   })
 }
+
+test "a year of giving way earns four favors, by both tallies" with scenarios {
+  with_game(() => {
+    output = play("After you.\n\n".repeat(4))
+    expect output.count("--- What was meant") == 4
+    expect output.contains("your tally: owed 6, owing 3.\nFavors, by his tally:  owed 3, owing 6.")
+    expect output.contains("you kept 0 of your 3 appointments")
+  })
+}
+
+test "the player can leave between meetings" with scenarios {
+  with_game(() => {
+    output = play(each("After you.\nquit\n\n", "After you."))
+    expect output.ends_with("Press Enter to go on to July, or type quit.\n\n")
+  })
+}

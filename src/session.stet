@@ -2,6 +2,7 @@
 import io
 import printf
 import unicode
+import ./aftermath
 import ./favors { Ledger }
 import ./meeting { Meeting }
 import ./narration
@@ -9,8 +10,9 @@ import ./page
 import ./remarks
 import ./scenery
 import ./translation
+import ./year { Year }
 
-pub const help = """
+const help = """
   One of you has to back up, and asking outright would be unforgivable. So make
   remarks, one to a line. He is weighing who is in more of a hurry, who can
   reverse more easily, and who owes whom. Mind that you don't make his case.
@@ -26,8 +28,30 @@ pub const help = """
   You can also type look, favors, help or quit.
   """
 
+pub fn play(seed: u32) {
+  show("NEITHER TRACTOR WILL REVERSE (seed {seed})")
+  show(help)
+
+  var year = Year.new(seed), input = io.stdin()
+  loop {
+    var meeting = year.next_meeting() else break
+    if not year.outcomes.is_empty() {
+      show("Press Enter to go on to {meeting.mind.lane.season.month}, or type quit.")
+      if next_line(edit input) is none { return }
+    }
+
+    play_meeting(edit meeting, edit year.ledger, edit input)
+    if meeting.ending is none { return }
+
+    show(aftermath.of_meeting(year.close(meeting)))
+    show(aftermath.tallies(year.ledger))
+  }
+
+  show(aftermath.of_year(year.outcomes))
+}
+
 // Prints a block of lines, and a blank line after it.
-pub fn show(block: Str) { Console.print("{block}\n") }
+fn show(block: Str) { Console.print("{block}\n") }
 
 // Returns none if the player has typed quit, or the input has ended.
 fn next_line(edit input: io.Reader) -> Text? {
@@ -38,7 +62,7 @@ fn next_line(edit input: io.Reader) -> Text? {
 }
 
 // Plays until somebody backs up or the player leaves, and then reprints the conversation.
-pub fn play_meeting(edit meeting: Meeting, edit ledger: Ledger, edit input: io.Reader) {
+fn play_meeting(edit meeting: Meeting, edit ledger: Ledger, edit input: io.Reader) {
   lane = meeting.mind.lane
   show(scenery.describe(lane))
   show(scenery.debts(ledger))

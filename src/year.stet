@@ -1,0 +1,68 @@
+// A game: four meetings, and what carries over from each to the next.
+import random
+import ./favors { Deed, Favor, Ledger }
+import ./lane { Errand, Lane, Season }
+import ./meanings { Ending }
+import ./meeting { Meeting }
+
+pub data Outcome {
+  errand: Errand?,
+  ending: Ending,
+  has_bluffed: Bool,  // The player had nowhere to be, and Thwaite believed otherwise.
+}
+
+pub fn Outcome.is_through(self) -> Bool { @ending.reverser is :neighbor }
+
+pub type Year {
+  pub ledger: Ledger,
+  pub readonly outcomes: List<Outcome>,
+  lanes: List<Lane>,
+  seed: u32,
+}
+
+// The player has an errand on three days. The free one is never the last, so that a favor that's
+// earned on it can be spent.
+pub fn Year.new(seed: u32) -> Year {
+  var rng = random.new(seed)
+  ledger = favors.draw(edit rng)
+  errands = rng.sample(Errand.all, Season.all.size)
+  free_day = rng.below(Season.all.size - 1)
+  var lanes = List<Lane>()
+  for day, season in Season.all {
+    lanes.push(lane.draw(edit rng, season, if day == free_day { none } else { errands[day] }))
+  }
+
+  Year { ledger, outcomes: [], lanes, seed }
+}
+
+// Returns none when the year is over.
+pub fn Year.next_meeting(self) -> Meeting? {
+  Meeting.new(
+    try @lanes.get(@outcomes.size),
+    is_wary: @outcomes.any(outcome => outcome.has_bluffed),
+    has_grudge: @outcomes.any(outcome => outcome.ending is :is_offended),
+    variety: @seed +% u32(@outcomes.size),
+  )
+}
+
+table reversal(season: Season) -> Deed {
+  :april     => :april_reversal
+  :july      => :july_reversal
+  :september => :september_reversal
+  :december  => :december_reversal
+}
+
+pub fn Year.close(edit self, meeting: Meeting) -> Outcome {
+  ending = meeting.ending else panic("only a finished meeting is closed")
+  scene = meeting.mind.lane
+  if ending is :is_obliged {
+    @ledger.record(Favor { deed: reversal(scene.season), by: :player })
+  }
+
+  errand = scene.player.errand
+  has_claimed_hurry =
+    meeting.mind.raised.any(hint => hint.about is :player and hint.reason is :busy)
+  outcome = Outcome { errand, ending, has_bluffed: errand is none and has_claimed_hurry }
+  @outcomes.push(outcome)
+  outcome
+}
