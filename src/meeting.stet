@@ -1,5 +1,6 @@
 // One conversation in the lane, from the greeting until somebody backs up.
-import ./favors { Ledger }
+import ./favors { Deed, Ledger }
+import ./hints { Ground }
 import ./lane { Lane, Side }
 import ./meanings { Ending, Meaning }
 import ./mind { Mind }
@@ -20,6 +21,31 @@ pub type Meeting {
   pub readonly ending: Ending?,
   variety: u32,  // Varies his choice of words from one meeting to the next.
 }
+  // His opinion is the sum of the meanings in the transcript, with nothing added or left out.
+  claim @mind.hurry == total(@lines, :hurry)
+  claim @mind.reversing == total(@lines, :reversing)
+  claim @mind.debt == total(@lines, :debt)
+
+  // A line's meaning is never revised.
+  claim every method {
+    @lines.size >= (old self).lines.size and @lines[..(old self).lines.size] == (old self).lines
+  }
+
+  claim every line in @lines {
+    if line.speaker is :neighbor { line.meaning is not :demands }
+  }
+
+spec fn total(lines: [Line], ground: Ground) -> Int {
+  lines.sum(line => line.meaning.points_on(ground))
+}
+
+spec fn calls(line: Line, deed: Deed) -> Int {
+  if line.meaning is :calls_in(favor) and favor.deed == deed { 1 } else { 0 }
+}
+
+spec fn spent(ledger: Ledger, deed: Deed) -> Int {
+  if ledger.spent.has(deed) { 1 } else { 0 }
+}
 
 // Thwaite speaks first.
 pub fn Meeting.new(lane: Lane, is_wary: Bool, has_grudge: Bool, variety: u32) -> Meeting {
@@ -32,7 +58,27 @@ pub fn Meeting.new(lane: Lane, is_wary: Bool, has_grudge: Bool, variety: u32) ->
 
 // Adds two lines: the player's, and Thwaite's reply.
 pub fn Meeting.exchange(edit self, words: Str, remark: Remark, edit ledger: Ledger) {
-  require @ending is none
+  require @ending is none and @remarks_left > 0
+  claim @lines.size == (old self).lines.size + 2
+
+  // The player's line keeps what he made of it then, and he goes by what his own line means.
+  claim @heard().meaning == (old self).mind.interpret(remark, old ledger)
+  claim @heard().words == words and @heard().speaker is :player and @reply().speaker is :neighbor
+  claim @ending == if @reply().meaning is :ends(ending) { some(ending) } else { none }
+
+  // Every call of a favor spends it, and a spent one can't be called, so no favor is called twice.
+  claim every deed: Deed {
+    calls(@heard(), deed) + calls(@reply(), deed) == spent(ledger, deed) - spent(old ledger, deed)
+  }
+
+  // Every remark but small talk uses up time, and somebody backs up when it runs out.
+  claim @remarks_left == (old self).remarks_left - if remark is :small_talk { 0 } else { 1 }
+  claim if @remarks_left == 0 { @ending is not none }
+
+  // Nobody has to back up after getting the better of the argument.
+  claim if @ending is some(ending) and remark is not (:demand | :offer) {
+    if ending.reverser is :neighbor { @mind.lead() > 0 } else { @mind.lead() <= 0 }
+  }
 
   heard = @mind.interpret(remark, ledger)
   @record(Line { speaker: :player, words, meaning: heard }, edit ledger)
@@ -44,8 +90,15 @@ pub fn Meeting.exchange(edit self, words: Str, remark: Remark, edit ledger: Ledg
   if reply is :ends(ending) { @ending = ending }
 }
 
+// The two lines of the latest exchange.
+pub fn Meeting.heard(self) -> read Line { @lines[@lines.size - 2] }
+pub fn Meeting.reply(self) -> read Line { @lines[@lines.size - 1] }
+
 // The transcript, his opinion and the ledger change together, from the one meaning.
 fn Meeting.record(edit self, take line: Line, edit ledger: Ledger) {
+  proved require if line.meaning is :calls_in(favor) { ledger.is_open(favor) }
+  proved require if line.speaker is :neighbor { line.meaning is not :demands }
+
   if line.meaning is :calls_in(favor) { ledger.call_in(favor) }
   @mind.absorb(line.meaning)
   @lines.push(line)

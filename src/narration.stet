@@ -9,9 +9,9 @@ pub fn speech(line: Line) -> Text { page.hanging("Thwaite: ", "\"{line.words}\""
 
 // Describes the latest exchange, whose first line the player has just typed.
 pub fn exchange(meeting: Meeting) -> Text {
-  [.., heard, reply] = meeting.lines else panic("there has been no exchange")
+  reply = meeting.reply()
   [
-    page.paragraph(reaction(heard.meaning)),
+    page.paragraph(reaction(meeting.heard().meaning)),
     speech(reply),
     page.paragraph(mood(meeting, reply)),
   ].join("\n")
