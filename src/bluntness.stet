@@ -5,10 +5,10 @@ import ./clauses { Clause }
 
 const moves = """
   back up, back off, back out, back down, back away, back it, back that, back your, back into,
-  go back ., reverse, backing up ., reversing ., moving ., shifting ., move ., move it, move over,
-  move aside, move back, move that, move your, move out, move for, shift ., shift it, shift over,
-  shift that, shift your, budge, pull over, pull in ., give way, make way, make room, clear off,
-  get lost, get out of, let me past, let me by, let me through, let me pass, letting me,
+  go back ., reverse, move ., move it, move over, move aside, move back, move that, move your,
+  move out, move for, shift ., shift it, shift over, shift that, shift your, budge, pull over,
+  pull in ., give way, make way, make room, clear off, get lost, get out of, let me past,
+  let me by, let me through, let me pass, move a bit, move a little, go back to the gate,
   let you past, let you by, let you through, let you pass
   """
 
@@ -18,18 +18,19 @@ const ability = "easy, easier, easily, better than, well ., beautifully, reverse
 const asking = """
   can you, could you, would you, will you, wont you, cant you, couldnt you, dont you, you must,
   you should, you need to, you have to, youll have to, youve got to, you ought to, youd better,
-  you had better, you to, you mind, if you could, if you would, your turn to, about you,
-  you going to, so kind as to, good enough to
+  you had better, you to, if you could, if you would, your turn to, about you, you going to,
+  kind as to, good enough to
   """
 
 const demands = """
   out of my way, out of the way ., in my way, can i get past, can i get by, can i get through,
-  can i pass, may i pass, i need to get past, i want to get past
+  can i pass, may i pass, i need to get past, i want to get past, you mind backing,
+  you mind reversing, you mind moving, you mind shifting, you mind letting me
   """
 
 const offering = """
   ill, i will, i shall, shall i, let me, id better, i should, i can, ill have to, im going to,
-  happy to, my turn to
+  happy to, my turn to, want me to, like me to
   """
 
 const offers = "after you ., you first ., you go first, i yield, i give up, i give in, you win ."

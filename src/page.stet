@@ -10,9 +10,19 @@ pub fn hanging(lead: Str, text: Str) -> Text {
   lead + rows.join("\n" + " ".repeat(lead.size))
 }
 
+// The same, followed by a tag that's never split between rows.
+pub fn tagged(lead: Str, text: Str, tag: Str) -> Text {
+  block = hanging(lead, text)
+  last_row = block.cut_last('\n').1 else block
+  has_room = unicode.display_width(last_row) + 1 + tag.size <= width
+  if has_room { "{block} {tag}" } else { "{block}\n{" ".repeat(lead.size)}{tag}" }
+}
+
 pub fn paragraph(text: Str) -> Text { hanging("", text) }
 
 pub fn heading(title: Str) -> Text { "--- {title} ".pad_end(width, '-') }
 
 expect paragraph("a  b") == "a b"
 expect hanging("You: ", "{"a".repeat(70)} bb cc") == "You: {"a".repeat(70)} bb\n     cc"
+expect tagged("= ", "a", "[b c]") == "= a [b c]"
+expect tagged("= ", "a".repeat(72), "[b c]") == "= {"a".repeat(72)}\n  [b c]"

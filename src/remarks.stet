@@ -24,7 +24,7 @@ pub type Remark =
 // A line makes one remark. If it touches on several topics, the first of these is the one he hears.
 pub fn read(line: Str, lane: Lane, ledger: Ledger) -> Remark {
   said = clauses.split(line)
-  if said.is_empty() and line.has('.') { return :silence }
+  if line is "..." | "…" | "wait" { return :silence }
   if said.any(bluntness.is_demand) { return :demand }
   if said.any(bluntness.is_offer) { return :offer }
 
@@ -50,12 +50,15 @@ fn first_in(said: [Clause], topic: fn(Clause) -> Remark?) -> Remark? {
 table weather_words(weather: Weather) -> Str {
   :rain => """
     rain*, shower*, drizzl*, cloud*, overcast, storm*, thunder*, lightning, wet, damp, pour*,
-    downpour, spitting, hail*, umbrella, ducks, cats ., soak*, drench*
+    downpour, spitting, hail*, umbrella, ducks, cats ., soak*, drench*, monsoon, deluge
     """
-  :heat => "hot*, heat*, warm*, scorch*, swelter*, boiling, baking, roasting, muggy, humid, drought"
+  :heat => """
+    hot*, heat*, warm*, scorch*, swelter*, boiling, baking, roasting, muggy, humid*, drought,
+    this sun, the sun .
+    """
   :cold => """
     cold*, frost*, freez*, frozen, chill*, nip*, parky, snow*, sleet*, blizzard, ice, icy, bitter,
-    brisk, cool*, wintry, winter
+    brisk, cool*, wintry, winter, raw, bit fresh
     """
   :wind => "wind, winds, windy, gale*, gust*, breez*, blow*, bluster*, squall*, hurricane, tornado"
   :fog  => "fog*, mist, mists, misty, murk*, haze, hazy, gloom*, dark*, visibility, pea soup*"
@@ -65,10 +68,12 @@ table weather_words(weather: Weather) -> Str {
 
 const no_rain = "not a cloud, no rain, no sign of rain, stopped raining, not going to rain"
 const praise = "lovely, nice, fine, grand, beautiful, glorious, pleasant, gorgeous, perfect, dry"
-const the_day = "day, morning, afternoon, evening, weather, out ., today, sky"
+const the_day = "day, morning, afternoon, evening, weather, out ., turned out, outside, today, sky"
+const complaint = "awful, horrible, terrible, dreadful, nasty, filthy, foul, grim, bleak, dull, bad"
 const any_weather = """
   weather*, sky, skies, forecast*, barometer, climate, temperature, degrees, air, dew, thaw*,
-  day for it, what a day, awful day, miserable, filthy day, grey, gray
+  day for it, what a day, miserable, dreary, grey, gray, time of year, season*, unseason*,
+  elements
   """
 
 fn weather(clause: Clause, sky: Weather) -> Remark? {
@@ -77,8 +82,8 @@ fn weather(clause: Clause, sky: Weather) -> Remark? {
     return :weather(kind)
   }
 
-  if clause.has(praise) and clause.has(the_day) and not clause.is_negative() {
-    return :weather(:fine)
+  if clause.has(the_day) and (clause.has(praise) or clause.has(complaint)) {
+    return :weather(if clause.has(praise) != clause.is_negative() { :fine } else { sky })
   }
 
   if clause.has(any_weather) { :weather(sky) } else { none }
@@ -130,7 +135,7 @@ table load_words(load: Load) -> Str {
   :dog    => "dog*, collie, empty"
 }
 
-const any_load = "load*, trailer*, cargo, bales, haul*, carrying, heavy"
+const any_load = "load*, trailer*, tractor*, cargo, bales, haul*, carrying, heavy"
 
 fn load(clause: Clause, lane: Lane) -> Remark? {
   sides = Side.all.filter(side => clause.has(load_words(lane.tractor(side).load)))
@@ -147,13 +152,15 @@ const idleness = """
   your time, nowhere to, day off, can wait
   """
 const engagement = """
-  late, due, appointment, waiting, expected, the time, clock, oclock, getting on, somewhere to be,
+  late, due, appointment, meeting, a lot on, lots to do, waiting, expected, the time, clock, oclock, getting on, somewhere to be,
   places to be, vet, vets, bank, auction, bull, dentist, tooth
   """
 
 fn time(clause: Clause) -> Remark? {
   if clause.has("slippers") { return :leisure(:neighbor) }
-  if clause.has("your tie, nice tie, a tie, that tie, smart tie") { return :hurry(:neighbor) }
+  if clause.has("your tie, nice tie, a tie, that tie, smart, going anywhere") {
+    return :hurry(:neighbor)
+  }
 
   side = clause.owner("{haste}, {idleness}, {engagement}") else :player
   if clause.has(haste) or clause.has(idleness) {
@@ -168,11 +175,15 @@ const easy_words = "easy, easier, easily, good, better, well, beautifully, dab h
 const hard_words = "hard*, tricky, difficult, awkward, bad, terrible, impossible, broken"
 
 fn reversing(clause: Clause) -> Remark? {
+  if clause.has("narrow") { return :reversing(:player, :hard) }
   if not clause.has(reversing_words) { return none }
 
-  side = clause.owner(reversing_words) else :player
-  usual: Ease = if side is :player or clause.is_negative() { :hard } else { :easy }
-  :reversing(side, ease(clause, easy_words, hard_words) else usual)
+  said = ease(clause, easy_words, hard_words)
+  owner = clause.owner(reversing_words)
+  if said is none and owner is none { return none }
+
+  side = owner else :player
+  :reversing(side, said else if side is :player or clause.is_negative() { :hard } else { :easy })
 }
 
 table deed_words(deed: Deed) -> Str {

@@ -13,6 +13,10 @@ test "the weather" {
   expect heard("Muddy, this lane") == :weather(:mud)
   expect heard("Lovely day") == :weather(:fine)
   expect heard("Not a cloud in the sky") == :weather(:fine)
+  expect heard("It's turned out nice again") == :weather(:fine)
+  expect heard("Not a bad day") == :weather(:fine)
+  expect heard("The milk will turn in this sun") == :weather(:heat)
+  expect heard("It's a bit grim out") == :weather(samples.july.sky)
   expect heard("Funny old weather") == :weather(samples.july.sky)
 }
 
@@ -66,13 +70,16 @@ test "a vague reminder passes over a spent favor, but a named one doesn't" {
 }
 
 test "silence and small talk" {
-  expect heard("...") == :silence
+  expect heard(each("...", "wait")) == :silence
+  expect heard("Someone will have to back up") == :small_talk
   expect heard(each("Good morning", "How's the wife?", "42", "?", "日本語")) == :small_talk
 }
 
 test "asking outright, however politely" {
   line = each(
     "Back up!",
+    "Could you move a bit please",
+    "Would you be so kind as to reverse",
     "MOVE",
     "Please reverse.",
     "Get out of my way",
@@ -93,6 +100,7 @@ test "asking outright, however politely" {
 test "offering to back up" {
   line = each(
     "After you.",
+    "Do you want me to back up?",
     "I'll back up",
     "Shall I reverse?",
     "I suppose I'd better move",
@@ -106,6 +114,7 @@ test "offering to back up" {
 test "talk of moving that's neither a demand nor an offer" {
   line = each(
     "I can't back up",
+    "Reversing, in this mud?",
     "I'll be late if I back up",
     "I don't think I can reverse",
     "You reverse beautifully",
@@ -120,4 +129,12 @@ test "talk of moving that's neither a demand nor an offer" {
     "I'm not going to reverse",
   )
   expect heard(line) is not (:demand | :offer)
+}
+
+test "every weather word is heard as weather, whatever topic comes with it" {
+  topic = each("", "my hay", "the chapel gate", "the hill", "I'm late", "reversing", "you owe me")
+  vocabulary = Weather.all.map(kind => copy weather_words(kind)).join(",") + ",{any_weather}"
+  for phrase in vocabulary.split(',') {
+    expect heard("{topic}, {phrase.trim().replace("*", "")}") is :weather(_)
+  }
 }

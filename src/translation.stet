@@ -8,21 +8,24 @@ import ./meeting { Line }
 import ./mind { Mind }
 import ./page
 
+const equals = "       = "
+
 pub fn reprint(lines: [Line]) -> Text { lines.map(with_translation).join("\n\n") }
 
 fn with_translation(line: Line) -> Text {
   name = if line.speaker is :player { "    You: " } else { "Thwaite: " }
-  [
-    page.hanging(name, "\"{line.words}\""),
-    page.hanging("       = ", blunt(line.speaker, line.meaning) + score(line.meaning)),
-  ].join("\n")
+  spoken = page.hanging(name, "\"{line.words}\"")
+  meant = blunt(line.speaker, line.meaning)
+  effect = line.meaning.effect() else return "{spoken}\n{page.hanging(equals, meant)}"
+  score = "[{effect.ground.name}: {points(effect.points)}]"
+  "{spoken}\n{page.tagged(equals, meant, score)}"
 }
 
 fn blunt(speaker: Side, meaning: Meaning) -> Text {
   match meaning {
     :hints(hint) => spelled_out(speaker, hint)
     :calls_in(favor) => "{debt(speaker, favor)}."
-    :nothing => if speaker is :player { "I am making a noise." } else { "I can't use that." }
+    :nothing => if speaker is :player { "I am making a noise." } else { "So am I." }
     :repeats(hint) => "As has been mentioned: {spelled_out(speaker, hint)}"
     :fibs(hint) => "I hope you're fool enough to believe this: {spelled_out(speaker, hint)}"
     :harps_on(favor) => "I'm raking up {favor.deed.title}, which was settled."
@@ -31,7 +34,7 @@ fn blunt(speaker: Side, meaning: Meaning) -> Text {
     :offers => "I'll back up."
     :stands_firm => "I am not backing up."
     :bears_grudge => "I am not backing up, and I haven't forgotten that you asked outright."
-    :stalls => "I've run out of arguments, and I'm still not backing up."
+    :stalls => "I can sit here longer than you can."
     :ends(ending) => last_word(ending)
   }
 }
@@ -77,11 +80,6 @@ fn peril(weather: Weather?) -> Text {
   if weather is some(kind) { "the {kind.name}" } else { "this weather" }
 }
 
-fn score(meaning: Meaning) -> Text {
-  effect = meaning.effect() else return ""
-  " [{effect.ground.name}: {points(effect.points)}]"
-}
-
 fn points(toward_player: Int) -> Text {
   if toward_player == 0 { return "level" }
 
@@ -91,5 +89,5 @@ fn points(toward_player: Int) -> Text {
 // Where the three questions stood in Thwaite's mind at the end.
 pub fn reckoning(mind: Mind) -> Text {
   parts = "hurry {points(mind.hurry)}, reversing {points(mind.reversing)}, debt {points(mind.debt)}"
-  page.hanging("His reckoning: ", "{parts}. In all, {points(mind.lead())}.")
+  page.tagged("His reckoning: ", "{parts}.", "In all, {points(mind.lead())}.")
 }

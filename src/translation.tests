@@ -11,8 +11,8 @@ test "every line has its translation under it, and the scores add up to his reck
     `       = I am not backing up.`,
     "",
     `    You: "Looks like rain."`,
-    `       = My hay will suffer in the rain. I'm in more of a hurry. [hurry: 3 to`,
-    `         you]`,
+    `       = My hay will suffer in the rain. I'm in more of a hurry.`,
+    `         [hurry: 3 to you]`,
     "",
     `Thwaite: "That ditch has grown over nicely. You'd hardly know you'd been in`,
     `         it."`,
