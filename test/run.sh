@@ -3,4 +3,22 @@
 set -eu
 
 "$PROGRAM" --help | grep -q usage
-"$PROGRAM" --seed 1 < /dev/null | grep -q 'You meet Thwaite'
+"$PROGRAM" < /dev/null | grep -q 'You meet Thwaite'
+
+# A whole year, none of whose lines is too wide for a terminal.
+yes 'Looks like rain.' | head -n 40 | "$PROGRAM" --seed 1 > out
+[ "$(grep -c '^--- What was meant' out)" = 4 ]
+grep -q '^--- The year' out
+awk 'length > 78 { print "too wide: " $0; exit 1 }' out
+
+# Bytes that aren't UTF-8, on a last line with no line break.
+printf '\377\000 rain' | "$PROGRAM" --seed 1 > out
+grep -q 'He looks at the sky' out
+
+# Small talk never ends a meeting, so a conversation can be any length.
+yes 'How is the wife?' | head -n 20000 | "$PROGRAM" --seed 1 > out
+[ "$(grep -c '= I am making a noise' out)" = 20000 ]
+
+# So can a remark. This one is a megabyte.
+{ yes 'well, now then' | head -n 70000 | tr '\n' ' '; echo 'lovely day'; } | "$PROGRAM" --seed 1 > out
+grep -q "= I'm enjoying this" out
