@@ -21,7 +21,7 @@ const help = """
     loads          That's a light load.      Yours or his.
     the lane       Handy, that chapel gate.  Also the hill, or a cab.
     the time       I mustn't be late.        Or ask if he's in no rush.
-    old favors     How's that ladder?        Each can be called in only once.
+    old favors     How's that ladder?        Any on the list, but only once.
     giving way     After you.                A favor, unless you were losing.
     silence        ...
 
