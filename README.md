@@ -1,3 +1,44 @@
 # Neither Tractor Will Reverse
 
-Negotiate a narrow lane with a farmer who says everything indirectly.
+You meet your neighbor Thwaite in a lane that's one tractor wide, and asking outright would be
+unforgivable. So you type remarks about loads, gates, the weather and old favors. He works out what
+each implies about who is in more of a hurry, who can reverse more easily and who owes whom, and
+answers just as sideways. When somebody backs up, the conversation is reprinted with what it meant:
+
+        You: "Looks like rain."
+           = I have no cab. I need to get home first. [hurry: 2 to you]
+
+    Thwaite: "Hark at them. You'd think lambs could tell the time."
+           = My lambs won't wait. I'm in more of a hurry. [hurry: 2 to him]
+
+A game is a year of four meetings, and you have an appointment to keep after three of them. Favors,
+grudges and fibs carry over.
+
+## Running it
+
+    stet build
+    tmp/main             # a new year
+    tmp/main --seed 1    # the same year every time, and the one quoted above
+
+Type one remark to a line, in plain English. `look`, `favors`, `help` and `quit` are commands.
+Look at both tractors before you speak, since a careless remark makes his case for him.
+
+## What's proved, and what's only tested
+
+The proofs are about meanings. Getting from your words to a topic, and from a meaning to his words
+or a translation, is only tested.
+
+| Proved | Only tested |
+|-|-|
+| No line of Thwaite's has the meaning of an outright demand. | None of his wordings reads as a request. Every one is tried. |
+| Your line keeps the meaning that he gave it then, no line is revised later, and his reckoning is exactly the sum of the lines' meanings. | What each meaning is worth, and that the reprint has a translation under every line, with scores that add up. |
+| Calling in a favor spends it, a spent one can't be called in, and no ledger operation makes it good again. | The same ledger is carried through the year. |
+| What either farmer's tally says he's owed is what the other's says he owes. | The printed tallies match the favors in the printed conversations. |
+| A remark that's recognized as being about the weather is always taken as a hint, or as a repeat of one. | Recognizing it. That goes by a list of words, so an unusual phrase can pass as small talk. |
+| Every remark but small talk uses up time, and somebody backs up when it runs out. Unless you offered or asked outright, it's never the one who was ahead in his reckoning. | That the time is eight remarks, how he picks a reply, and that careful play usually wins. |
+
+## The code
+
+A line goes through `remarks` (its topic), `mind` (what it implies), `tactics` (what he'll mean in
+return) and `voice` (how he puts it). `meeting` keeps the transcript that `translation` reprints,
+`year` joins the meetings up, and `session` does all the reading and printing.
