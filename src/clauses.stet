@@ -1,4 +1,4 @@
-// Splits a typed line into clauses, and finds phrases in them.
+// Splits a typed line into sentences and clauses, and finds phrases in them.
 //
 // A *vocabulary* is a list of phrases, separated by commas. A phrase matches whole words, but one
 // that ends in * matches any ending, and one that ends in " ." has to finish the clause.
@@ -7,7 +7,9 @@ import ./lane { Side }
 
 // The words are in lower case with no apostrophes, and each has a space on both sides. A period
 // follows the last.
-pub type Clause { text: Text }
+pub type Clause { text: Text, pub readonly follows_and: Bool = false }
+
+pub type Sentence { text: Text, pub readonly clauses: List<Clause> }
 
 const conjunctions = ["and", "but", "so", "because"]
 
@@ -16,20 +18,44 @@ const fillers = [
   "perhaps", "maybe", "really", "bloody", "damn", "mr", "thwaite",
 ]
 
-pub fn split(line: Str) -> List<Clause> {
-  plain = unicode.lower(line).replace("'", "").replace("’", "")
-  var clauses = List<Clause>()
-  for part in unicode.split_where(plain, c => c is ',' | '.' | ';' | ':' | '!' | '?' | '—') {
-    words = unicode
-      .split_where(part, c => not unicode.is_letter(c))
-      .filter(word => not word.is_empty() and not fillers.has(word))
+pub fn sentences(line: Str) -> List<Sentence> {
+  var plain = unicode.lower(line).replace("'", "").replace("’", "")
+  for pause in ["...", " - ", "--", "–"] { plain = plain.replace(pause, ",") }
+
+  // A question keeps its mark.
+  unicode
+    .split_where(plain.replace("!?", "?").replace("?", "?."), c => c is '.' | ';' | '!')
+    .map(text => Sentence { text, clauses: split(text) })
+    .filter(sentence => not sentence.clauses.is_empty())
+}
+
+fn split(sentence: Str) -> List<Clause> {
+  var clauses = List<Clause>(), follows_and = false
+  for part in unicode.split_where(sentence, c => c is ',' | ':' | '—') {
+    words = words_of(part).filter(word => not fillers.has(word))
+    var at = 0
     for run in words.split_where(word => conjunctions.has(word)) {
-      if not run.is_empty() { clauses.push(Clause { text: " {run.join(" ")} . " }) }
+      if not run.is_empty() {
+        clauses.push(Clause { text: " {run.join(" ")} . ", follows_and })
+        follows_and = false
+      }
+
+      at += run.size + 1
+      if at <= words.size { follows_and = words[at - 1] == "and" }
     }
   }
 
   clauses
 }
+
+fn words_of(text: Str) -> List<Str> {
+  unicode.split_where(text, c => not unicode.is_letter(c)).filter(word => not word.is_empty())
+}
+
+pub fn Sentence.is_question(self) -> Bool { @text.ends_with("?") }
+
+// All of the sentence's words as one clause, with its conjunctions and fillers left in.
+pub fn Sentence.whole(self) -> Clause { Clause { text: " {words_of(@text).join(" ")} . " } }
 
 fn pattern(phrase: Str) -> Text {
   trimmed = phrase.trim()
@@ -40,13 +66,40 @@ pub fn Clause.has(self, vocabulary: Str) -> Bool { @before(vocabulary) is not no
 
 // Returns the words that lead up to the earliest match, or none if nothing matches.
 pub fn Clause.before(self, vocabulary: Str) -> Clause? {
-  at = try vocabulary.split(',').filter_map(phrase => @text.find_bytes(pattern(phrase))).min()
-  Clause { text: "{@text[..at]} . " }
+  Clause { text: "{@text[..try @find(vocabulary)]} . " }
+}
+
+fn Clause.find(self, vocabulary: Str) -> Int? {
+  vocabulary.split(',').filter_map(phrase => @text.find_bytes(pattern(phrase))).min()
+}
+
+// Returns the words that follow the earliest match, or the longest one if several start there. The
+// phrases have to be whole words, here and in `before_ending` and `without`.
+pub fn Clause.after(self, vocabulary: Str) -> Clause? {
+  rest = @text[(try @find(vocabulary))..]
+  size =
+    try vocabulary.split(',').map(pattern).filter(p => rest.starts_with(p)).map(p => p.size).max()
+  Clause { text: rest[size - 1..] }
+}
+
+// Returns the words that lead up to the longest phrase that finishes the clause.
+pub fn Clause.before_ending(self, vocabulary: Str) -> Clause? {
+  leads = vocabulary.split(',').filter_map(phrase => @text.strip_suffix("{pattern(phrase)}. "))
+  Clause { text: "{try leads.min_by(lead => lead.size)} . " }
+}
+
+// Takes the phrases out, in the order that they're listed.
+pub fn Clause.without(self, vocabulary: Str) -> Clause {
+  var text = @text
+  for phrase in vocabulary.split(',') { text = text.replace(pattern(phrase), " ") }
+  Clause { text }
 }
 
 pub fn Clause.is_empty(self) -> Bool { @text == " . " }
 
 pub fn Clause.is_one_word(self) -> Bool { @text.count(" ") == 3 }
+
+pub fn Clause.starts_with(self, vocabulary: Str) -> Bool { @find(vocabulary) == 0 }
 
 pub fn Clause.ends_with(self, vocabulary: Str) -> Bool {
   vocabulary.split(',').any(phrase => @text.ends_with("{pattern(phrase)}. "))

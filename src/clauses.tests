@@ -1,9 +1,24 @@
-fn texts(line: Str) -> List<Text> { split(line).map(clause => clause.text) }
+fn all_of(line: Str) -> List<Clause> { sentences(line).flat_map(sentence => sentence.clauses) }
 
-fn clause(line: Str) -> Clause { split(line)[0] }
+fn texts(line: Str) -> List<Text> { all_of(line).map(clause => clause.text) }
+
+fn clause(line: Str) -> Clause { all_of(line)[0] }
 
 expect texts("Well, I’m LATE and it's raining!") == [" well . ", " im late . ", " its raining . "]
 expect texts(" ... please? ").is_empty()
+
+expect texts("Late - again... Well-nigh") == [" late . ", " again . ", " well nigh . "]
+
+test "a sentence knows whether it's a question, and keeps the words that its clauses drop" {
+  [echo, answer] = sentences("Me, reverse?! Perhaps, but no.") else panic("not two sentences")
+  expect echo.is_question() and echo.clauses.size == 2
+  expect not answer.is_question() and answer.whole().text == " perhaps but no . "
+}
+
+test "a clause knows whether it's joined on by and" {
+  said = all_of("Stop and look, listen and, please, wait but go")
+  expect said.map(part => part.follows_and) == [false, true, false, true, false]
+}
 
 test "a phrase matches whole words, unless it's a stem" {
   expect not clause("the train is late").has("rain, rain*")
@@ -20,6 +35,19 @@ test "the lead-up stops at the earliest match" {
   expect not clause("could you ever").ends_with("could you")
 }
 
+test "the longest phrase is the one that's cut off" {
+  expect clause("do back up a bit").after("a, back, back up")?.text == " a bit . "
+  expect clause("back up").after("back up")?.is_empty() == true
+  expect clause("well why not").before_ending("not, why not")?.text == " well . "
+  expect clause("why not me").before_ending("not") is none
+}
+
+test "phrases can be taken out" {
+  expect clause("well I think you must").without("i think, well").text == " you must . "
+  expect clause("well you must").without("well").starts_with("you must")
+  expect not clause("well you must").starts_with("you must")
+}
+
 test "a thing belongs to the nearest person" {
   expect clause("I expect you're in a hurry").owner("hurry") == :neighbor
   expect clause("you know I'm in a hurry").owner("hurry") == :player
@@ -28,8 +56,9 @@ test "a thing belongs to the nearest person" {
 }
 
 test "any text can be split and searched" (line: Text) {
-  for each_clause in split(line) {
+  for each_clause in all_of(line) {
     expect not each_clause.is_empty()
     _ = each_clause.owner("a*, é*")
+    _ = each_clause.without("a, é").after("b, ü")
   }
 }

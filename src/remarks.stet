@@ -23,7 +23,7 @@ pub type Remark =
 
 // A line makes one remark. If it touches on several topics, the first of these is the one he hears.
 pub fn read(line: Str, lane: Lane, ledger: Ledger) -> Remark {
-  said = clauses.split(line)
+  said = clauses.sentences(line).flat_map(sentence => sentence.clauses)
   if line is "..." | "…" | "wait" { return :silence }
   if said.any(bluntness.is_demand) { return :demand }
   if said.any(bluntness.is_offer) { return :offer }
