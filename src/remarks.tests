@@ -131,6 +131,24 @@ test "talk of moving that's neither a demand nor an offer" {
   expect heard(line) is not (:demand | :offer)
 }
 
+test "a sideways remark about moving is read for its topic" {
+  expect heard("I wouldn't dream of asking you to back up.") == heard("You're good at reversing.")
+  expect heard("I'd never ask you to reverse.") == :reversing(:neighbor, :easy)
+  expect heard("It must be hard for you to reverse.") == heard("You're bad at reversing.")
+  expect heard("I went out of my way to lend you that ram.") == :favor(samples.ram)
+  expect heard("You're not in my way.") == :small_talk
+  expect heard("Who taught you to reverse?") == :reversing(:neighbor, :easy)
+  expect heard("Reverse parking was never my thing.") == :reversing(:player, :hard)
+  expect heard("I can back up but it'd take an hour.") == heard("I'm bad at reversing.")
+  expect heard("I reverse like a drunk.") == :reversing(:player, :hard)
+  expect heard("I'd never ask you to reverse in this rain.") == :weather(:rain)
+}
+
+test "a demand can have a negative in it" {
+  expect heard("Won't you reverse?") == :demand
+  expect heard("I'm not going to wait, I want you to reverse.") == :demand
+}
+
 test "every weather word is heard as weather, whatever topic comes with it" {
   topic = each("", "my hay", "the chapel gate", "the hill", "I'm late", "reversing", "you owe me")
   vocabulary = Weather.all.map(kind => copy weather_words(kind)).join(",") + ",{any_weather}"
