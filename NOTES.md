@@ -1,11 +1,8 @@
 # Notes
 
 ## Open questions
-- The spec doesn't say whether the game ends with the first reversal. A favor that can be spent only
-  once matters more if there's a next time, so a game is a year of four meetings. The player can
-  leave after any of them, and nothing is saved between runs.
-- It doesn't say what follows if the player does ask outright. Here the player loses that meeting,
-  and the neighbor holds it against them for the rest of the year.
+- Is "You're in my way" or "I need to get past" a demand? Neither is an order or a question, or says
+  that he must move or that I want him to, so here they aren't. "Can I get past?" is.
 
 ## Rules that must always hold
 1. The neighbor never asks me outright to move.
@@ -16,10 +13,14 @@
 5. Whatever I say about the weather, he hears a hint in it.
 6. Somebody backs up in the end, and it's never the one who had the better of the argument, unless
    they offered to or asked outright.
+7. I'm taken to have asked or offered only if I plainly did.
 
 ## Other rules
+- Nothing is saved between runs, and the player can leave after any of the year's meetings.
 - A line makes one remark. If it has several topics, he hears the first of: a demand, an offer, a
   named favor, the weather, a gate, the hill or a cab, a load, the time, reversing, favors in general.
+- Denying that I'm asking him to reverse is heard as "You're good at reversing." So is denying that
+  he has to.
 - A line with no topic that he knows is small talk. It costs no time, and he makes no point in reply.
   `...` or `wait` is a silence, which does cost time. A blank line is ignored.
 - A hint is worth 1 to 3 points, and counts once in a meeting, whichever farmer drops it.
@@ -33,6 +34,6 @@
   behind, or if he's behind with no answer that he's willing to give. After eight remarks whoever is
   behind backs up, and in a tie it's the player.
 - Offering to back up while level or ahead earns a favor. No other reversal does.
-- After an outright demand, the player starts each later meeting 2 behind.
+- An outright demand loses the meeting, and the player starts each later one that year 2 behind.
 - Leaving in the middle of a meeting, by `quit` or the end of input, still prints its translation.
 - Between meetings, any line but `quit` goes on to the next.

@@ -23,6 +23,19 @@ grudges and fibs carry over.
 Type one remark to a line, in plain English. `look`, `favors`, `help` and `quit` are commands.
 Look at both tractors before you speak, since a careless remark makes his case for him.
 
+## How he reads you
+
+He goes by words and a few simple rules, so he won't always be right.
+
+- **A demand** is only an order ("Back up"), a question that asks him to move ("Won't you
+  reverse?"), or saying that you want him to or that he must.
+- **An offer** is only saying that you will give way ("I'll back up", "After you"), or asking
+  whether you shall.
+- **A doubtful line is neither.** Nor is denying that you're asking, saying how well either of you
+  reverses, or an offer with strings attached. Such a line is read for its topic like any other,
+  and with none it's small talk, which costs nothing. So a demand in unusual words can go unheard,
+  but a bare "Reverse" between commas can still sound like an order.
+
 ## What's proved, and what's only tested
 
 The proofs are about meanings. Getting from your words to a topic, and from a meaning to his words

@@ -1,58 +1,251 @@
 // Spots the two things that can be said outright: "you back up" and "I'll back up".
 //
-// Either one ends a meeting, so a doubtful clause counts as neither.
-import ./clauses { Clause }
+// Either one ends a meeting, so a doubtful clause counts as neither. A plain clause is made of
+// asides, an opening, a way of moving, and where to. Words that fit none of those make it doubtful.
+import ./clauses { Clause, Sentence }
 
 const moves = """
   back up, back off, back out, back down, back away, back it, back that, back your, back into,
-  go back ., reverse, move ., move it, move over, move aside, move back, move that, move your,
-  move out, move for, shift ., shift it, shift over, shift that, shift your, budge, pull over,
-  pull in ., give way, make way, make room, clear off, get lost, get out of, let me past,
-  let me by, let me through, let me pass, move a bit, move a little, go back to the gate,
-  let you past, let you by, let you through, let you pass
+  go back, reverse, move, shift, budge, pull over, pull in, give way, make way, make room
+  """
+const his_moves = "{moves}, let me past, let me by, let me through, let me pass, clear off"
+const my_moves = """
+  {moves}, let you past, let you by, let you through, let you pass, get out of your way,
+  get out of the way
   """
 
-// These show that a clause is about being able to reverse, and isn't a proposal to do it.
-const ability = "easy, easier, easily, better than, well ., beautifully, reverse gear, reverse is"
+// "Get" and "take" are only about moving in "Get that thing out of my way".
+const out_of_the_way = "out of my way, out of the way, out of the road, out of the lane"
+const clearing = "{his_moves}, {out_of_the_way}, get, take"
 
-const asking = """
-  can you, could you, would you, will you, wont you, cant you, couldnt you, dont you, you must,
-  you should, you need to, you have to, youll have to, youve got to, you ought to, youd better,
-  you had better, you to, if you could, if you would, your turn to, about you, you going to,
-  kind as to, good enough to
+const requests = """
+  can you, could you, would you, will you, wont you, cant you, couldnt you, why dont you,
+  why wont you, why not, how about you, what about you, are you going to, arent you going to,
+  when are you going to, when will you, would you care to, would you be good enough to,
+  would you be kind enough to, do you think you could, can i ask you to, could i ask you to,
+  may i ask you to, might i ask you to, can i get you to, could i get you to, can i trouble you to,
+  could i trouble you to, could i persuade you to
   """
+const wishes = """
+  i want you, i want you to, i do want you to, i need you to, im going to need you to,
+  id like you to, i would like you to, id love you to, id prefer you to, i expect you to,
+  i wish you would, i wish youd, i ask you to, im asking you to, i am asking you to,
+  i must ask you to, ill have to ask you to, im going to have to ask you to, ill thank you to,
+  i beg you to, im begging you to, i urge you to, im telling you to, i am telling you to,
+  i told you to, i asked you to, i order you to, im ordering you to, i insist you,
+  i insist that you, i must insist that you, i demand you, i demand that you,
+  im waiting for you to, be good enough to, be kind enough to
+  """
+const musts = """
+  you must, you should, you need to, you have to, youll have to, you will have to, youll need to,
+  you will need to, youre going to have to, you are going to have to, youve got to,
+  you have got to, you ought to, youd better, you had better, your turn to, its your turn to,
+  it is your turn to, time for you to, its time for you to, it is time for you to,
+  its up to you to
+  """
+const asking = "{requests}, {wishes}, {musts}, you going to"
 
-const demands = """
-  out of my way, out of the way ., in my way, can i get past, can i get by, can i get through,
-  can i pass, may i pass, i need to get past, i want to get past, you mind backing,
-  you mind reversing, you mind moving, you mind shifting, you mind letting me
+// The orders that can lead up to one about moving, as in "Be a good chap and reverse".
+const commands = "be, do me, do us, stop, shut up, hurry up, go ahead, go on, come on, get in"
+const tags = "will you, would you, can you, could you, wont you, cant you, why dont you"
+const politeness = "wonder*, grateful, obliged, appreciate*, thank*, please, kindly, just, help"
+
+const disclaimed = """
+  ask you to, asking you to, asked you to, asks you to, asking anyone to, ask anyone to,
+  asking that you, ask that you, want you to, wants you to, expect you to, expects you to,
+  expecting you to, need you to, need for you to, tell you to, telling you to, told you to,
+  like you to, make you, making you, suggest you, suggesting you, suggest that you,
+  suggesting that you, {musts}, you dont have to, you dont need to, you neednt
   """
 
 const offering = """
-  ill, i will, i shall, shall i, let me, id better, i should, i can, ill have to, im going to,
-  happy to, my turn to, want me to, like me to
+  ill, i will, i shall, im going to, i am going to, ill have to, i will have to, id better,
+  i had better, let me, shall i, my turn to, its my turn to, it is my turn to, want me to,
+  do you want me to, would you like me to
+  """
+const willing = "happy to, im happy to, i am happy to, id be happy to, ill be happy to"
+const concessions = "after you, you first, you go first, i yield, i give up, i give in, you win"
+const conditions = "if, unless, when, provided, as long as, maybe, perhaps"
+
+// What can come before an opening without changing it.
+const asides = """
+  im not going to wait, i cant wait, im late, im in a hurry, i think that, i think, i suppose,
+  i reckon, i guess, im afraid that, im afraid, i am afraid, it looks like, looks like, it seems,
+  i said, i say, sorry to say, have to say, i must say, what you say, whatever you say, excuse me,
+  for gods sake, for goodness sake, for heavens sake, come on, go on, all right, very well,
+  in that case, this time, im sorry, sorry, well, right, look, listen, fine, yes, aye, ah, anyway,
+  surely, actually, honestly, seriously, mate, neighbor, neighbour
   """
 
-const offers = "after you ., you first ., you go first, i yield, i give up, i give in, you win ."
+// What can come after the verb: small words, and the name of a tractor or a place in the lane.
+const small_words = """
+  this time, all the way, that lot, for once, at once, for you, to you, behind you, behind me,
+  bit more, little more, a, the, that, those, this, your, my, it, me, us, yourself, to, into, in,
+  up, down, back, over, out, of, off, along, away, aside, past, through, behind, for, from, towards,
+  toward, there, here, way, bit, little, touch, tad, further, few, ten, twenty, fifty, hundred,
+  right, straight, first, instead, again, already, today, instant, second, minute, moment,
+  immediately, quick, quickly, slowly, carefully, gently, old, great, rusty, thanks, man, mate
+  """
+const things = """
+  tractor, trailer, wagon, spreader, load, thing, heap, junk, scrap, machine, contraption, vehicle,
+  rig, arse, ass, backside, gate, gateway, chapel, orchard, lane, road, hill, verge, side,
+  passing place, layby, yard, yards, feet, inch
+  """
+const cargo = "sheep, lambs, ewes, milk, churns, geese, hay, barley, straw, muck, logs, seed, dog"
 
-// Returns the words that lead up to a proposal that somebody should move.
-fn proposal(clause: Clause) -> Clause? {
-  if clause.has(ability) { none } else { clause.before(moves) }
+// These make a clause a statement about moving, as in "Back up the lane there's a gate".
+const statements = """
+  is, was, are, were, its, theres, thats, has, had, have, would, can, i, you, we, they, he, she,
+  like, than, with, if, when, unless, every
+  """
+
+// Nothing after one of these matters.
+const courtesies = """
+  if you like, if youd like, if you want, if you wish, if you prefer, if you insist, if you please,
+  if you would, if you will, if you can, if you could, if you dont mind, if you wouldnt mind,
+  if i must, if it helps, if that helps, when youre ready, when you can
+  """
+const afterthoughts = """
+  {courtesies}, {tags}, or, before, while, until, since, as i, as im, as its, as youre,
+  to let me, to let you, for gods sake, you old, you daft, you stupid, you fool, you idiot, you .
+  """
+
+pub fn is_demand(sentence: Sentence) -> Bool {
+  said = unquoted(sentence)
+  if not said.any(clause => clause.has("{clearing}, pass, mind")) { return false }
+
+  // "Reverse?" is only an echo, unless it's "Reverse, will you?"
+  words = sentence.whole()
+  is_echo = sentence.is_question() and not words.has("{tags}, please, kindly, ok, okay")
+  is_polite = words.has(politeness)
+  for at, clause in said {
+    previous = said.get(at - 1)
+    if asks(clause) or asks_to_pass(clause) or (is_polite and asks_if(clause)) { return true }
+    if not is_echo and orders(clause, previous) { return true }
+    if carries_on(clause, previous, "{asking}, {commands}", his_moves) { return true }
+  }
+
+  false
 }
 
-pub fn is_demand(clause: Clause) -> Bool {
-  if clause.has(demands) { return true }
-
-  lead = proposal(clause) else return false
-  is_imperative = lead.is_empty() or (lead.is_one_word() and lead.has("you, well"))
-  is_imperative or lead.ends_with(asking)
+fn verbs_for_him(clause: Clause) -> Str {
+  if clause.has(out_of_the_way) { clearing } else { his_moves }
 }
 
-pub fn is_offer(clause: Clause) -> Bool {
-  if clause.has(offers) { return true }
+fn asks(clause: Clause) -> Bool {
+  verbs = verbs_for_him(clause)
+  lead = clause.before(verbs) else return false
 
-  lead = proposal(clause) else return false
-  if lead.is_negative() or lead.has("if, wish, doubt, why") { return false }
+  // A question stands by itself, even if no comma sets it off.
+  is_request = lead.before_ending(requests) is some(earlier)
+    and not earlier.has_denial()
+    and not earlier.has("how, why, what, which, when, where, who, if, only, say*, said, ask*")
+  (is_request or opens_with(lead, asking)) and is_about_this_lane(clause, verbs)
+}
 
-  lead.ends_with(offering) or (lead.is_one_word() and lead.has("i"))
+fn asks_to_pass(clause: Clause) -> Bool {
+  says(clause, "can i, could i, may i", "get past, get by, get through, pass")
+    or says(clause, "would you mind, do you mind", "backing, reversing, moving, shifting, letting")
+}
+
+fn asks_if(clause: Clause) -> Bool {
+  lead = clause.before(his_moves) else return false
+  lead.ends_with("if you could, if you would, if youd")
+    and not lead.has_denial()
+    and is_about_this_lane(clause, his_moves)
+}
+
+fn orders(clause: Clause, previous: read Clause?) -> Bool {
+  if is_just(clause, "get lost") { return true }
+
+  verbs = verbs_for_him(clause)
+  lead = clause.before(verbs) else return false
+  if not lead.without(asides).is_empty() { return is_bare(clause, "you", verbs) }
+
+  // The verb may only finish what came before, as in "I can do anything but reverse".
+  is_unfinished = previous is some(words) and words.ends_with("you to, anything, everything")
+  not is_unfinished and not clause.follows_and and is_about_this_lane(clause, verbs)
+}
+
+pub fn is_offer(sentence: Sentence) -> Bool {
+  said = unquoted(sentence)
+  if not said.any(clause => clause.has("{my_moves}, {concessions}")) { return false }
+
+  words = sentence.whole().without(courtesies)
+  is_put_off = said.any(clause => is_just(clause, "tomorrow, next time, one day"))
+  if is_put_off or words.has(conditions) { return false }
+
+  has_excuse = words.has("but")
+  for at, clause in said {
+    if is_just(clause, concessions) or says(clause, offering, my_moves) { return true }
+    if carries_on(clause, said.get(at - 1), offering, my_moves) { return true }
+    if not has_excuse and says(clause, willing, my_moves) { return true }
+    if sentence.is_question() and says(clause, "should i", my_moves) { return true }
+    if not sentence.is_question() and is_bare(clause, "i", my_moves) { return true }
+  }
+
+  false
+}
+
+// "I'd never ask you to reverse", or some other denial of a demand.
+pub fn is_disclaimer(clause: Clause) -> Bool {
+  lead = clause.before(his_moves) else return false
+  lead.ends_with(disclaimed)
+    and (lead.has_denial() or lead.has("far be it"))
+    and (clause.has("reverse, back up") or is_about_this_lane(clause, his_moves))
+}
+
+// Stops where a quotation starts, as in "Father used to say, give way".
+fn unquoted(sentence: Sentence) -> [Clause] {
+  quoting = "say, says, said, saying"
+  at = sentence.clauses.find_where(
+    clause => clause.ends_with(quoting) and clause.without(asides).ends_with(quoting)
+  )
+  sentence.clauses[..at else sentence.clauses.size]
+}
+
+fn says(clause: Clause, openings: Str, verbs: Str) -> Bool {
+  lead = clause.before(verbs) else return false
+  opens_with(lead, openings) and is_about_this_lane(clause, verbs)
+}
+
+// "No" is an aside in "No I'll back up", though it isn't in "No reverse".
+fn opens_with(lead: Clause, openings: Str) -> Bool {
+  lead.before_ending(openings) is some(earlier) and earlier.without("{asides}, no").is_empty()
+}
+
+fn is_just(clause: Clause, phrases: Str) -> Bool {
+  clause.has(phrases) and opens_with(clause.before(courtesies) else clause, phrases)
+}
+
+// "You reverse" is an order and "I reverse" is an offer, but much more than that describes a habit.
+fn is_bare(clause: Clause, subject: Str, verbs: Str) -> Bool {
+  allowed = """
+    {out_of_the_way}, to the gate, to the chapel, this time, a bit, first, over, back, it, that,
+    your, old, tractor, thing
+    """
+  says(clause, subject, verbs) and clause.after(verbs)?.without(allowed).is_empty() == true
+}
+
+// In "I'll stop and back up" and "Be so kind as to move", the opening is in the clause before.
+fn carries_on(clause: Clause, previous: read Clause?, openings: Str, verbs: Str) -> Bool {
+  earlier = previous else return false
+  lead = clause.before(verbs) else return false
+  is_joined = (clause.follows_and and lead.is_empty()) or opens_with(lead, "kind as to, good as to")
+  is_joined
+    and is_about_this_lane(clause, verbs)
+    and not earlier.has_denial()
+    and (opens_with(earlier, openings) or earlier.without(asides).starts_with(openings))
+}
+
+// The words after the verb say no more than what to move, where and how soon.
+fn is_about_this_lane(clause: Clause, verbs: Str) -> Bool {
+  tail = clause.after(verbs) else return false
+  rest = tail.before(afterthoughts) else tail
+  named = rest.without(small_words)
+  if named.is_empty() { return true }
+  if named.has(statements) or named.has_denial() { return false }
+
+  (rest.starts_with("{small_words}, {things}") and named.ends_with(things))
+    or (rest.starts_with("your, that, those") and named.ends_with(cargo))
 }

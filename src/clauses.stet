@@ -19,7 +19,7 @@ const fillers = [
 ]
 
 pub fn sentences(line: Str) -> List<Sentence> {
-  var plain = unicode.lower(line).replace("'", "").replace("’", "")
+  var plain = unicode.lower(line).replace("’", "'").replace("we'll", "we will").replace("'", "")
   for pause in ["...", " - ", "--", "–"] { plain = plain.replace(pause, ",") }
 
   // A question keeps its mark.
@@ -97,8 +97,6 @@ pub fn Clause.without(self, vocabulary: Str) -> Clause {
 
 pub fn Clause.is_empty(self) -> Bool { @text == " . " }
 
-pub fn Clause.is_one_word(self) -> Bool { @text.count(" ") == 3 }
-
 pub fn Clause.starts_with(self, vocabulary: Str) -> Bool { @find(vocabulary) == 0 }
 
 pub fn Clause.ends_with(self, vocabulary: Str) -> Bool {
@@ -108,6 +106,15 @@ pub fn Clause.ends_with(self, vocabulary: Str) -> Bool {
 pub fn Clause.is_negative(self) -> Bool {
   @has("no, not, never, hardly, cant, cannot, couldnt, wont, dont, isnt, arent, havent, aint")
 }
+
+// Any word that could deny what's being said, and not only one that turns an adjective around.
+pub const denials = """
+  no, not, never, hardly, cant, cannot, couldnt, wont, dont, isnt, arent, havent, aint, wouldnt,
+  shouldnt, shant, mustnt, neednt, didnt, doesnt, wasnt, werent, hasnt, hadnt, nor, neither, none,
+  nobody, nobodys, noone, nothing, nothings, nowt
+  """
+
+pub fn Clause.has_denial(self) -> Bool { @has(denials) }
 
 table person(word: Str) -> Side? {
   "i" or "im" or "ive" or "ill" or "id" or "me" or "my" or "mine" or "this" or "these" => :player

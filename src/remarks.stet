@@ -23,11 +23,12 @@ pub type Remark =
 
 // A line makes one remark. If it touches on several topics, the first of these is the one he hears.
 pub fn read(line: Str, lane: Lane, ledger: Ledger) -> Remark {
-  said = clauses.sentences(line).flat_map(sentence => sentence.clauses)
+  sentences = clauses.sentences(line)
   if line is "..." | "…" | "wait" { return :silence }
-  if said.any(bluntness.is_demand) { return :demand }
-  if said.any(bluntness.is_offer) { return :offer }
+  if sentences.any(bluntness.is_demand) { return :demand }
+  if sentences.any(bluntness.is_offer) { return :offer }
 
+  said = sentences.flat_map(sentence => sentence.clauses)
   named_favor(said, ledger)
     else first_in(said, clause => weather(clause, lane.sky))
     else first_in(said, gate)
@@ -175,6 +176,7 @@ const easy_words = "easy, easier, easily, good, better, well, beautifully, dab h
 const hard_words = "hard*, tricky, difficult, awkward, bad, terrible, impossible, broken"
 
 fn reversing(clause: Clause) -> Remark? {
+  if bluntness.is_disclaimer(clause) { return :reversing(:neighbor, :easy) }
   if clause.has("narrow") { return :reversing(:player, :hard) }
   if not clause.has(reversing_words) { return none }
 

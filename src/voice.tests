@@ -20,7 +20,7 @@ fn his_meanings() -> List<Meaning> {
 
 test "nothing that he can say would be a demand or an offer if the player said it" {
   for words in his_meanings().flat_map(phrasings) {
-    said = clauses.sentences(words).flat_map(sentence => sentence.clauses)
+    said = clauses.sentences(words)
     expect not said.any(bluntness.is_demand) and not said.any(bluntness.is_offer)
   }
 }
