@@ -69,6 +69,16 @@ test "a vague reminder passes over a spent favor, but a named one doesn't" {
   expect read("That ram", samples.july, ledger) == :favor(samples.ram)
 }
 
+test "a line that brings up no favor calls none in" {
+  line = each(
+    "That's my favourite hedge.",
+    "Do you remember my father?",
+    "I don't owe you anything.",
+    "I owe you nothing.",
+  )
+  expect heard(line) == :small_talk
+}
+
 test "silence and small talk" {
   expect heard(each("...", "wait")) == :silence
   expect heard("Someone will have to back up") == :small_talk
