@@ -1,0 +1,1 @@
+// Tells whether a line brings up an old favor.

@@ -1,0 +1,135 @@
+// Tries lines on a ledger that has every favor open, so that any word that could spend one does.
+import ./favors { Deed, Favor, Ledger }
+import ./lane { Side }
+import ./remarks
+import ./samples
+
+fn called_in(line: Str) -> Favor? {
+  var ledger = Ledger.new()
+  for deed in Deed.all {
+    ledger.record(Favor { deed, by: if deed is :baler { :neighbor } else { :player } })
+  }
+
+  if remarks.read(line, samples.july, ledger) is :favor(favor) { favor } else { none }
+}
+
+fn spending(said: [Str]) -> List<Str> { said.filter(line => called_in(line) is not none) }
+
+const debts = [
+  "owe _ anything", "owe _ a favor", "lend _ a thing", "do _ any favours", "do _ a good turn",
+]
+
+test "speaking of a debt calls in a favor of whoever is owed" {
+  frame = each("_.", "Don't forget _.", "No doubt _.", "It's no secret, _.", "_, if I'm not wrong.")
+  (words, by) = each(
+    ("you owe me", Side.player),
+    ("I lent you something", Side.player),
+    ("I'm always lending you things", Side.player),
+    ("I did you a favour", Side.player),
+    ("you're in my debt", Side.player),
+    ("you never returned that favor", Side.player),
+    ("I don't owe you, you owe me", Side.player),
+    ("I owe you", Side.neighbor),
+    ("you did me a good turn", Side.neighbor),
+    ("it was good of you to lend me it", Side.neighbor),
+  )
+  expect called_in(frame.replace("_", words))?.by == by
+}
+
+expect called_in("Don't you owe me a favor?")?.by == :player
+
+test "a debt that's denied calls in nothing" {
+  denial = each("don't", "didn't", "never", "do not", "wouldn't", "no longer")
+  (subject, object) = each(("I", "you"), ("You", "me"))
+  frame = each("_.", "Don't forget _.", "As for favors, _.")
+  line = "{subject} {denial} {each(debts).replace("_", object)}"
+  expect called_in(frame.replace("_", line)) is none
+}
+
+test "however it's denied" {
+  said = [
+    "You owe me nothing.",
+    "I owe you nowt.",
+    "I owe you no favors.",
+    "Nobody owes anybody.",
+    "I'm not in your debt.",
+    "There's no debt between us.",
+    "I wouldn't say you owe me.",
+    "Neither of us owes the other.",
+    "Owe you? I owe you nothing.",
+    "It wasn't a favor.",
+    "There's nothing you owe me.",
+    "I don't remember owing you.",
+  ]
+
+  expect spending(said) == []
+}
+
+test "a word that only looks like a debt or a favor calls in nothing" {
+  word = each(
+    "favorite",
+    "favourites",
+    "favorable",
+    "remember",
+    "remembered",
+    "good turnout",
+    "ditchwater",
+    "fire",
+    "meadow",
+    "married",
+    "tow",
+    "April",
+    "July",
+    "September",
+    "December",
+    "last time",
+    "reversed",
+    "backed up",
+    "in favor",
+    "in your favour",
+    "owing to",
+    "for Lent",
+    "lend a hand",
+  )
+  expect spending([word, "Well, {word}, my father always thought.", "I saw {word} there."]) == []
+}
+
+test "nor does everyday talk that has a favor's word in it" {
+  said = [
+    "Don't make me ram you.",
+    "April showers.",
+    "Cold for July.",
+    "It rained last time.",
+    "I can't remember a wetter April.",
+    "I'd rather be home by the fire.",
+    "You have sheep in tow.",
+    "How long have you been married?",
+    "The drains backed up.",
+    "I reversed into a wall once.",
+    "You backed up last time.",
+  ]
+
+  expect spending(said) == []
+}
+
+test "naming a favor calls in that one" {
+  deed = each(Deed.all)
+  line = each("Remember _?", "You owe me for _.", "I wouldn't dream of mentioning _.")
+  expect called_in(line.replace("_", deed.title))?.deed == deed
+}
+
+test "and so does a reminder of it" {
+  (line, deed) = each(
+    ("Remember the fire?", Deed.chimney),
+    ("I put out your fire.", Deed.chimney),
+    ("How's the meadow?", Deed.wedding),
+    ("How's that calf?", Deed.calving),
+    ("That was quite a tow.", Deed.ditch),
+    ("I backed up last time.", Deed.april_reversal),
+    ("Remember last time?", Deed.april_reversal),
+    ("Remember July?", Deed.july_reversal),
+    ("You owe me for September.", Deed.september_reversal),
+    ("I reversed in December.", Deed.december_reversal),
+  )
+  expect called_in(line)?.deed == deed
+}
