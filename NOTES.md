@@ -14,6 +14,7 @@
 6. Somebody backs up in the end, and it's never the one who had the better of the argument, unless
    they offered to or asked outright.
 7. I'm taken to have asked or offered only if I plainly did.
+8. No line of mine calls in a favor without bringing one up.
 
 ## Other rules
 - Nothing is saved between runs, and the player can leave after any of the year's meetings.
@@ -26,7 +27,8 @@
 - A hint is worth 1 to 3 points, and counts once in a meeting, whichever farmer drops it.
 - The weather helps whoever it would trouble, and most when it's today's weather. Praising the day
   always says that the player has time to spare.
-- Mentioning a favor calls it in, even one that the player owes. It stays spent whoever backs up.
+- Naming a favor calls it in, even one that the player owes or denies. It stays spent whoever backs
+  up. A month alone doesn't name a reversal, but "Remember April?" or "I backed up last time" does.
 - A spent favor, or a claim that he doesn't believe, costs the player a point.
 - He knows where the gates are, and whether he's busy (a tie) or not (slippers). He believes in the
   player's hurry until they plead it on the free day, and never after that meeting.

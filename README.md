@@ -35,6 +35,9 @@ He goes by words and a few simple rules, so he won't always be right.
   reverses, or an offer with strings attached. Such a line is read for its topic like any other,
   and with none it's small talk, which costs nothing. So a demand in unusual words can go unheard,
   but a bare "Reverse" between commas can still sound like an order.
+- **A favor** is called in only if you name it ("How's that ram?"), or speak of owing, lending, a
+  debt, a favor or a good turn without denying it. He knows few other senses of a name, so "Mind the
+  ditch" names the tow out of it.
 
 ## What's proved, and what's only tested
 

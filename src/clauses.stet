@@ -36,7 +36,7 @@ fn split(sentence: Str) -> List<Clause> {
     var at = 0
     for run in words.split_where(word => conjunctions.has(word)) {
       if not run.is_empty() {
-        clauses.push(Clause { text: " {run.join(" ")} . ", follows_and })
+        clauses.push(Clause { ..of_words(run), follows_and })
         follows_and = false
       }
 
@@ -52,10 +52,12 @@ fn words_of(text: Str) -> List<Str> {
   unicode.split_where(text, c => not unicode.is_letter(c)).filter(word => not word.is_empty())
 }
 
+fn of_words(words: [Str]) -> Clause { Clause { text: " {words.join(" ")} . " } }
+
 pub fn Sentence.is_question(self) -> Bool { @text.ends_with("?") }
 
 // All of the sentence's words as one clause, with its conjunctions and fillers left in.
-pub fn Sentence.whole(self) -> Clause { Clause { text: " {words_of(@text).join(" ")} . " } }
+pub fn Sentence.whole(self) -> Clause { of_words(words_of(@text)) }
 
 fn pattern(phrase: Str) -> Text {
   trimmed = phrase.trim()
@@ -108,13 +110,20 @@ pub fn Clause.is_negative(self) -> Bool {
 }
 
 // Any word that could deny what's being said, and not only one that turns an adjective around.
-pub const denials = """
-  no, not, never, hardly, cant, cannot, couldnt, wont, dont, isnt, arent, havent, aint, wouldnt,
-  shouldnt, shant, mustnt, neednt, didnt, doesnt, wasnt, werent, hasnt, hadnt, nor, neither, none,
-  nobody, nobodys, noone, nothing, nothings, nowt
-  """
+const denials = [
+  "no", "not", "never", "hardly", "cant", "cannot", "couldnt", "wont", "dont", "isnt", "arent",
+  "havent", "aint", "wouldnt", "shouldnt", "shant", "mustnt", "neednt", "didnt", "doesnt", "wasnt",
+  "werent", "hasnt", "hadnt", "nor", "neither", "none", "nobody", "nobodys", "noone", "nothing",
+  "nothings", "nowt",
+]
 
-pub fn Clause.has_denial(self) -> Bool { @has(denials) }
+pub fn Clause.has_denial(self) -> Bool { @text.words().any(word => denials.has(word)) }
+
+// Returns the words that follow each denial, as far as the next.
+pub fn Clause.denied(self) -> List<Clause> {
+  runs = words_of(@text).split_where(word => denials.has(word)).map(of_words)
+  runs[1..]
+}
 
 table person(word: Str) -> Side? {
   "i" or "im" or "ive" or "ill" or "id" or "me" or "my" or "mine" or "this" or "these" => :player

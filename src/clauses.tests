@@ -48,6 +48,12 @@ test "phrases can be taken out" {
   expect not clause("well you must").starts_with("you must")
 }
 
+test "each denial has the words that follow it" {
+  expect clause("don't say I never paid").denied().map(part => part.text)
+    == [" say i . ", " paid . "]
+  expect clause("I paid").denied().is_empty()
+}
+
 test "a thing belongs to the nearest person" {
   expect clause("I expect you're in a hurry").owner("hurry") == :neighbor
   expect clause("you know I'm in a hurry").owner("hurry") == :player

@@ -3,6 +3,7 @@ import ./bluntness
 import ./clauses { Clause }
 import ./favors { Deed, Favor, Ledger }
 import ./lane { Lane, Load, Side, Weather }
+import ./reminders
 
 pub type Ease = easy | hard
 
@@ -36,7 +37,7 @@ pub fn read(line: Str, lane: Lane, ledger: Ledger) -> Remark {
     else first_in(said, clause => load(clause, lane))
     else first_in(said, time)
     else first_in(said, reversing)
-    else first_in(said, clause => any_favor(clause, ledger))
+    else any_favor(said, ledger)
     else :small_talk
 }
 
@@ -188,20 +189,6 @@ fn reversing(clause: Clause) -> Remark? {
   :reversing(side, said else if side is :player or clause.is_negative() { :hard } else { :easy })
 }
 
-table deed_words(deed: Deed) -> Str {
-  :ram                => "ram, rams, tup"
-  :baler              => "baler*"
-  :ladder             => "ladder*"
-  :ditch              => "ditch*, tow, towed, pulled you out, pulled me out"
-  :calving            => "calving, calf, calves, calved, heifer"
-  :wedding            => "wedding*, meadow, marquee, married"
-  :chimney            => "chimney*, fire"
-  :april_reversal     => "april, backed up, reversed, last time"
-  :july_reversal      => "july, backed up, reversed, last time"
-  :september_reversal => "september, backed up, reversed, last time"
-  :december_reversal  => "december, backed up, reversed, last time"
-}
-
 // Where the words fit several favors, they're taken to mean one that hasn't been spent.
 fn likeliest_favor(ledger: Ledger, fits: fn(Favor) -> Bool) -> Remark? {
   found = Deed.all.filter_map(deed => ledger.find(deed)).filter(fits)
@@ -210,15 +197,10 @@ fn likeliest_favor(ledger: Ledger, fits: fn(Favor) -> Bool) -> Remark? {
 }
 
 fn named_favor(said: [Clause], ledger: Ledger) -> Remark? {
-  likeliest_favor(ledger, favor => said.any(clause => clause.has(deed_words(favor.deed))))
+  likeliest_favor(ledger, favor => reminders.names(said, favor.deed))
 }
 
-fn any_favor(clause: Clause, ledger: Ledger) -> Remark? {
-  if not clause.has("favor*, favour*, owe, owes, owed, debt*, good turn, remember*, lent") {
-    return none
-  }
-
-  is_owing = clause.has("i owe, i still owe, you did me, you lent, you helped, your debt .")
-  by: Side = if is_owing { :neighbor } else { :player }
+fn any_favor(said: [Clause], ledger: Ledger) -> Remark? {
+  by = try reminders.creditor(said)
   likeliest_favor(ledger, favor => favor.by == by)
 }

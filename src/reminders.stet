@@ -1,1 +1,91 @@
-// Tells whether a line brings up an old favor.
+// Tells whether a line brings up an old favor, by naming it or by speaking of a debt.
+//
+// A favor that's called in is gone for the year, so a word that may mean something else won't do.
+import ./clauses { Clause }
+import ./favors { Deed }
+import ./lane { Side }
+
+table deed_words(deed: Deed) -> Str {
+  :ram                => "ram, rams, tup"
+  :baler              => "baler*"
+  :ladder             => "ladder*"
+  :ditch              => """
+    ditch, ditches, towed, the tow, that tow, quite a tow, gave you a tow, gave me a tow,
+    pulled you out, pulled me out
+    """
+  :calving            => "calving, calf, calves, calved, heifer"
+  :wedding            => """
+    wedding*, marquee, got married, the meadow, that meadow, my meadow, your meadow
+    """
+  :chimney            => "chimney*, the fire, that fire, my fire, your fire"
+  :april_reversal     => "april"
+  :july_reversal      => "july"
+  :september_reversal => "september"
+  :december_reversal  => "december"
+}
+
+const debt_words = """
+  favor, favors, favour, favours, owe, owes, owed, owing, debt*, indebted, good turn, good turns,
+  lent, lend, lends, lending
+  """
+const other_senses = """
+  ram you, ram your, ram me, ram into, by the fire, tow bar, tow hitch, in favor, in favour,
+  in my favor, in my favour, in your favor, in your favour, owing to, for lent, in lent, of lent,
+  lend a hand, lend me a hand, lend you a hand, lend me your ear, lend me your ears
+  """
+
+fn mentions(clause: Clause, vocabulary: Str) -> Bool {
+  clause.has(vocabulary) and clause.without(other_senses).has(vocabulary)
+}
+
+pub fn names(said: [Clause], deed: Deed) -> Bool {
+  has_its_words = said.any(clause => mentions(clause, deed_words(deed)))
+  if deed is not (:april_reversal | :july_reversal | :september_reversal | :december_reversal) {
+    return has_its_words
+  }
+
+  // A month says which reversal is meant, but doesn't bring one up by itself.
+  said.any(recalls_reversal) and (has_its_words or not said.any(clause => clause.has(months)))
+}
+
+const months = "april, july, september, december"
+const gave_way = """
+  i backed up, i reversed, i gave way, i did back up, i did reverse, who backed up, who reversed,
+  me that backed up, me that reversed, backing up in
+  """
+
+fn recalls_reversal(clause: Clause) -> Bool {
+  if clause.has(gave_way) { return not clause.has("into, in this, in the, in a") }
+
+  lead = clause.before("{months}, last time") else return false
+  lead.ends_with("remember, recall, forget, forgotten, about")
+    or (lead.ends_with("for, in, from") and mentions(clause, debt_words))
+}
+
+// Says who is owed, if the line speaks of a debt without denying it.
+pub fn creditor(said: [Clause]) -> Side? {
+  about_debt = said.filter(clause => mentions(clause, debt_words))
+
+  // Beside a denial, it takes more than the bare word in "Favors? I owe you nothing."
+  has_denial = about_debt.any(denies)
+  clause = try about_debt.first_where(
+    clause => not denies(clause) and (not has_denial or clause.has("{owed}, {owing}"))
+  )
+  if clause.has(owing) { :neighbor } else { :player }
+}
+
+const owed = "you owe, you still owe, you do owe, i lent, i did you, in my debt"
+const owing = """
+  i owe, i still owe, owing you, you did me, you lent, lend me, lending me, you helped, your debt .
+  """
+
+// After a negative, these insist on a debt, as in "Don't forget" and "You never repaid it".
+const insisting = """
+  forget*, forgot*, deny*, doubt, mention*, pay, paid, repay, repaid, return*, been paid,
+  been repaid, been returned, yet, you ., you owe, you remember, you forget, i owe, i lend, i do you
+  """
+
+fn denies(clause: Clause) -> Bool {
+  clause.has("nothing, nowt, nobody, zero, i doubt, i deny, out of debt")
+    or clause.denied().any(words => not words.starts_with(insisting))
+}

@@ -51,6 +51,7 @@ test "however it's denied" {
     "You owe me nothing.",
     "I owe you nowt.",
     "I owe you no favors.",
+    "I doubt I owe you.",
     "Nobody owes anybody.",
     "I'm not in your debt.",
     "There's no debt between us.",
