@@ -20,6 +20,22 @@ test "the weather" {
   expect heard("Funny old weather") == :weather(samples.july.sky)
 }
 
+// A fog can't be confused with anything that these lines name.
+fn heard_in_fog(line: Str) -> Remark {
+  read(line, Lane { ..samples.july, sky: :fog }, samples.ledger())
+}
+
+test "everyday weather" {
+  expect heard_in_fog(each("The sun is out.", "Sun's out.", "The sun's shining."))
+    == :weather(:fine)
+
+  wet = each("It's chucking it down.", "It's bucketing down.", "I can't remember a wetter year.")
+  expect heard_in_fog(wet) == :weather(:rain)
+
+  today = each("Funny weather.", "It's been a dry summer.", "Rotten day.")
+  expect heard_in_fog(today) == :weather(:fog)
+}
+
 test "the weather is heard ahead of a load or a gate" {
   expect heard("All this hay, and clouds over the gate") == :weather(:rain)
 }
