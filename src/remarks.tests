@@ -182,3 +182,98 @@ test "every weather word is heard as weather, whatever topic comes with it" {
     expect heard("{topic}, {phrase.trim().replace("*", "")}") is :weather(_)
   }
 }
+
+// Each family starts with a word that he knows. Its other forms come from English, not his lists.
+const families = [
+  "wet wetter wettest wetness wettish",
+  "damp damper dampest dampness dampish",
+  "rain rains rained rainy rainier",
+  "downpour downpours",
+  "umbrella umbrellas",
+  "monsoon monsoons",
+  "deluge deluges deluged",
+  "bucketing bucketed",
+  "hot hotter hottest",
+  "muggy muggier muggiest mugginess",
+  "drought droughts",
+  "baking baked",
+  "roasting roasted",
+  "boiling boiled",
+  "frozen froze freezes",
+  "parky parkier parkiest",
+  "ice iced icing",
+  "icy icier iciest icily iciness",
+  "bitter bitterly bitterest",
+  "brisk brisker briskest",
+  "wintry wintery wintrier wintriest",
+  "raw rawer rawest rawness",
+  "blizzard blizzards",
+  "windy windier windiest windiness",
+  "blowing blew blown",
+  "hurricane hurricanes",
+  "tornado tornadoes",
+  "misty mistier mistiest misted misting mistiness",
+  "hazy hazier haziest haziness hazes",
+  "slippy slippier slippiest",
+  "slippery slipperier slipperiest",
+  "boggy boggier boggiest",
+  "sunny sunnier sunniest sunlight",
+  "mild milder mildest mildness",
+  "balmy balmier balmiest",
+  "dew dews dewy",
+  "grey greyer greyest greyish",
+  "gray grayer grayest",
+  "dreary drearier dreariest",
+  "temperature temperatures",
+  "miserable miserably",
+]
+
+test "a form of a weather word counts as that word" {
+  forms = each(families).words().list()
+  word = forms[0]
+  expect heard_in_fog(word) is :weather(_)
+  expect forms.filter(form => heard_in_fog("Well, {form} again.") != heard_in_fog(word)) == []
+}
+
+test "and so does a form of praise or complaint about the day" {
+  good = ["lovelier", "loveliest", "nicer", "nicest", "finer", "finest", "drier", "driest"]
+  bad = ["worse", "worst", "nastier", "filthiest", "fouler", "grimmer", "bleakest", "duller"]
+  day = each("day", "days", "mornings", "afternoons", "evenings", "skies")
+  expect good.all(word => heard_in_fog("{word} {day}") == :weather(:fine))
+  expect bad.all(word => heard_in_fog("{word} {day}") == :weather(:fog))
+}
+
+test "running a weather word into is changes nothing" {
+  lists = Weather.all.map(kind => copy weather_words(kind)).join(",") + ",{any_weather},{the_day}"
+  nouns = "sun, sunshine, wind, mist, haze, ice, sky, air, dew, weather, day, morning, today"
+  known = lists.split(',').map(phrase => phrase.trim()).filter(phrase => phrase.ends_with("*"))
+  frame = each("The _ out.", "The _ lovely.", "This _ awful.")
+  for phrase in known + nouns.split(',').list() {
+    word = phrase.trim().replace("*", "")
+    expect heard_in_fog(frame.replace("_", "{word}'s"))
+      == heard_in_fog(frame.replace("_", "{word} is"))
+  }
+}
+
+test "naming a season is a remark on today's weather" {
+  lane = Lane { ..samples.july, sky: each(Weather.all) }
+  season = each("spring", "summer", "autumn", "winter")
+  line = each("It's been a dry _.", "_'s late.", "Roll on _time.", "We had real _s once.")
+  expect read(line.replace("_", season), lane, samples.ledger()) == :weather(lane.sky)
+}
+
+test "a word that only looks like weather isn't" {
+  said = [
+    "See you Sunday.",
+    "Open the window.",
+    "A winding lane.",
+    "My mistake, mister.",
+    "Mildew.",
+    "Parking is hard.",
+    "Those slippers.",
+    "Nothing springs to mind.",
+    "I'm bad these days.",
+  ]
+
+  expect said.filter(line => heard(line) is :weather(_)) == []
+}
