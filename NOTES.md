@@ -27,6 +27,8 @@
 - A hint is worth 1 to 3 points, and counts once in a meeting, whichever farmer drops it.
 - The weather helps whoever it would trouble, and most when it's today's weather. Praising the day
   always says that the player has time to spare.
+- An ordinary form of a weather word counts as that word. Naming a season, even winter, is a remark
+  on today's weather, unless the same clause names some weather or praises the day.
 - Naming a favor calls it in, even one that the player owes or denies. It stays spent whoever backs
   up. A month alone doesn't name a reversal, but "Remember April?" or "I backed up last time" does.
 - A spent favor, or a claim that he doesn't believe, costs the player a point.

@@ -38,6 +38,7 @@ He goes by words and a few simple rules, so he won't always be right.
 - **A favor** is called in only if you name it ("How's that ram?"), or speak of owing, lending, a
   debt, a favor or a good turn without denying it. He knows few other senses of a name, so "Mind the
   ditch" names the tow out of it.
+- **The weather** is any weather word that he knows, in any ordinary form, or the name of a season.
 
 ## What's proved, and what's only tested
 

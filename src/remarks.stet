@@ -49,36 +49,65 @@ fn first_in(said: [Clause], topic: fn(Clause) -> Remark?) -> Remark? {
   none
 }
 
+// A word's forms are spelled out where its stem would match others, such as "Sunday" or "winding".
+// With its apostrophe gone, "sun's" is "suns".
 table weather_words(weather: Weather) -> Str {
   :rain => """
-    rain*, shower*, drizzl*, cloud*, overcast, storm*, thunder*, lightning, wet, damp, pour*,
-    downpour, spitting, hail*, umbrella, ducks, cats ., soak*, drench*, monsoon, deluge
+    rain*, shower*, drizzl*, cloud*, overcast, storm*, thunder*, lightning*, wet, wets, wett*,
+    wetness, damp*, pour*, downpour*, spitting, to spit ., hail*, umbrella*, ducks, cats ., soak*,
+    drench*, monsoon*, delug*, chucking it down, chucked it down, chuck it down, chucks it down,
+    chucking down, bucketing, bucketed, bucket down, buckets down
     """
   :heat => """
-    hot*, heat*, warm*, scorch*, swelter*, boiling, baking, roasting, muggy, humid*, drought,
-    this sun, the sun .
+    hot*, heat*, warm*, scorch*, swelter*, boiling, boiled, baking, baked, roasting, roasted, muggy,
+    muggie*, mugginess, humid*, drought*, this sun, this suns, the sun .
     """
   :cold => """
-    cold*, frost*, freez*, frozen, chill*, nip*, parky, snow*, sleet*, blizzard, ice, icy, bitter,
-    brisk, cool*, wintry, winter, raw, bit fresh
+    cold*, frost*, freez*, froze*, chill*, nip*, parky, parkie*, snow*, sleet*, blizzard*, ice, ices,
+    iced, icy, ici*, bitter*, brisk*, cool*, wintry, wintery, wintri*, raw, rawer, rawest, rawness,
+    bit fresh, bit fresher
     """
-  :wind => "wind, winds, windy, gale*, gust*, breez*, blow*, bluster*, squall*, hurricane, tornado"
-  :fog  => "fog*, mist, mists, misty, murk*, haze, hazy, gloom*, dark*, visibility, pea soup*"
-  :mud  => "mud*, puddle*, slippy, slippery, boggy, flood*, sodden, underfoot"
-  :fine => "sun, sunny, sunshine, blue sky, blue skies, mild, balmy, dry spell, brighten*"
+  :wind => """
+    wind, winds, windy, windie*, windiness, windswept, gale*, gust*, breez*, blow*, blew, bluster*,
+    squall*, hurricane*, tornado*
+    """
+  :fog  => """
+    fog*, mist, mists, misty, misted, misti*, murk*, haze, hazes, hazy, hazi*, gloom*, dark*,
+    visibilit*, pea soup*
+    """
+  :mud  => """
+    mud*, puddle*, slippy, slippie*, slippery, slipperi*, boggy, boggi*, flood*, sodden, underfoot
+    """
+  :fine => """
+    sun, suns, sunn*, sunshin*, sunlight*, sunlit, blue sky*, blue skies, mild, milder, mildest,
+    mildness, balmy, balmi*, dry spell*, brighten*
+    """
 }
 
 const no_rain = "not a cloud, no rain, no sign of rain, stopped raining, not going to rain"
-const praise = "lovely, nice, fine, grand, beautiful, glorious, pleasant, gorgeous, perfect, dry"
-const the_day = "day, morning, afternoon, evening, weather, out ., turned out, outside, today, sky"
-const complaint = "awful, horrible, terrible, dreadful, nasty, filthy, foul, grim, bleak, dull, bad"
-const any_weather = """
-  weather*, sky, skies, forecast*, barometer, climate, temperature, degrees, air, dew, thaw*,
-  day for it, what a day, miserable, dreary, grey, gray, time of year, season*, unseason*,
-  elements
+const praise = """
+  lovely, lovelie*, nice, nicer, nicest, fine, finer, finest, grand, grander, grandest, beautiful,
+  glorious, pleasant, pleasante*, gorgeous, perfect, dry, dryer, drier, driest
   """
+const the_day = """
+  day, days, morning*, afternoon*, evening*, weather, weathers, out ., turned out, outside, today*,
+  sky, skys, skies
+  """
+const complaint = """
+  awful, horrible, terrible, dreadful, nasty, nastie*, filthy, filthie*, foul, fouler, foulest, grim,
+  grimme*, bleak*, dull*, bad, worse, worst, rotten*
+  """
+const any_weather = """
+  weather*, sky, skys, skies, forecast*, barometer*, climate*, temperature*, degrees, one degree,
+  air, airs, dew, dews, dewy, thaw*, day for it, what a day, miserabl*, dreary, dreari*, grey, greye*,
+  greyish, greyness, gray, graye*, grayish, grayness, time of year, season*, unseason*, elements,
+  spring, springs, springtime, summer*, midsummer*, autumn*, this fall, last fall, the fall .,
+  winter*, midwinter*
+  """
+const not_weather = "these days, those days, springs to mind, spring to mind, spring on, springs on"
 
-fn weather(clause: Clause, sky: Weather) -> Remark? {
+fn weather(said: Clause, sky: Weather) -> Remark? {
+  clause = said.without(not_weather)
   if clause.has(no_rain) { return :weather(:fine) }
   if Weather.all.first_where(kind => clause.has(weather_words(kind))) is some(kind) {
     return :weather(kind)
