@@ -72,7 +72,14 @@ pub fn Clause.before(self, vocabulary: Str) -> Clause? {
 }
 
 fn Clause.find(self, vocabulary: Str) -> Int? {
-  vocabulary.split(',').filter_map(phrase => @text.find_bytes(pattern(phrase))).min()
+  vocabulary.split(',').filter_map(phrase => @find_phrase(phrase)).min()
+}
+
+fn Clause.find_phrase(self, phrase: Str) -> Int? {
+  // Most phrases aren't there, and this finds that out without building a pattern.
+  if not @text.contains(phrase.trim().trim_suffix("*")) { return none }
+
+  @text.find_bytes(pattern(phrase))
 }
 
 // Returns the words that follow the earliest match, or the longest one if several start there. The
@@ -93,7 +100,10 @@ pub fn Clause.before_ending(self, vocabulary: Str) -> Clause? {
 // Takes the phrases out, in the order that they're listed.
 pub fn Clause.without(self, vocabulary: Str) -> Clause {
   var text = @text
-  for phrase in vocabulary.split(',') { text = text.replace(pattern(phrase), " ") }
+  for phrase in vocabulary.split(',') {
+    if @find_phrase(phrase) is not none { text = text.replace(pattern(phrase), " ") }
+  }
+
   Clause { text }
 }
 
