@@ -71,3 +71,73 @@ test "the player can leave between meetings" with scenarios {
     expect output.ends_with("Press Enter to go on to July, or type quit.\n\n")
   })
 }
+
+// Returns the translation under each of the player's lines.
+fn translations(seed: Int, said: [Str]) -> List<Text> {
+  game = run_command("--seed {seed}", input: said.join("\n"))
+  expect game.exit_code == 0 and game.stderr == ""
+
+  lines = game.stdout.replace("\n         ", " ").lines()
+  var meant = List<Text>()
+  for at, line in lines {
+    if line.starts_with("    You: ") { meant.push(lines[at + 1].trim().trim_prefix("= ")) }
+  }
+
+  meant
+}
+
+test "sideways talk of reversing leaves the meeting open, and plain talk ends it" with scenarios {
+  with_game(() => {
+    praise = "You're the better reverser, so it falls to you."
+    denials = ["I wouldn't dream of asking you to back up.", "I'd never ask you to reverse."]
+    expect translations(1, denials)
+      == ["{praise} [reversing: 1 to you]", "As has been mentioned: {praise}"]
+
+    asides = ["I went out of my way to lend you that ram.", "It must be hard for you to reverse."]
+    expect translations(1, asides) == [
+      "You owe me for the loan of the ram. [debt: 2 to you]",
+      "You're no good at reversing. [reversing: 1 to him]",
+    ]
+
+    excuses = ["I can back up but it'd take an hour.", "I reverse like a drunk.", "I'll back up."]
+    expect translations(1, excuses) == [
+      "I'm no good at reversing. [reversing: 1 to you]",
+      "As has been mentioned: I'm no good at reversing.",
+      "I'll back up.",
+    ]
+
+    demands = ["I'm not going to wait, I want you to reverse.", "", "Won't you reverse?"]
+    barn = "Back up. I was raised in a barn."
+    expect translations(1, demands) == [barn, barn]
+  })
+}
+
+test "a favor is still there after lines that didn't bring it up" with scenarios {
+  with_game(() => {
+    said = [
+      "That's my favourite hedge.",
+      "Do you remember my father?",
+      "I don't owe you anything.",
+      "I owe you nothing.",
+      "You owe me.",
+    ]
+
+    noise = "I am making a noise."
+    expect translations(1, said)
+      == [noise, noise, noise, noise, "You owe me for the loan of the ram. [debt: 2 to you]"]
+  })
+}
+
+test "everyday weather is translated as a hint" with scenarios {
+  with_game(() => {
+    no_cab = "I have no cab. I need to get home first. [hurry: 2 to you]"
+    basking = "I'm enjoying this. I have all day to reverse in."
+    expect translations(1, ["It's chucking it down.", "Sun's out.", "The sun's shining."])
+      == [no_cab, "{basking} [hurry: 2 to him]", "As has been mentioned: {basking}"]
+
+    lambs = "My lambs will suffer in the cold. I'm in more of a hurry."
+    said = ["It's been a dry summer.", "I can't remember a wetter year.", "Rotten day."]
+    expect translations(4, said)
+      == ["{lambs} [hurry: 3 to you]", no_cab, "As has been mentioned: {lambs}"]
+  })
+}

@@ -22,3 +22,10 @@ yes 'How is the wife?' | head -n 20000 | "$PROGRAM" --seed 1 > out
 # So can a remark. This one is a megabyte.
 { yes 'well, now then' | head -n 70000 | tr '\n' ' '; echo 'lovely day'; } | "$PROGRAM" --seed 1 > out
 grep -q "= I'm enjoying this" out
+
+# A megabyte of one clause and of many, all nearly blunt or nearly about a debt.
+for words in "I never said you owe me or must move" "I never said reverse, you don't owe me,"; do
+  { yes "$words" | head -n 27000 | tr '\n' ' '; echo; } | "$PROGRAM" --seed 1 > out
+  grep -q 'You climb down and walk home' out
+  if grep -q 'debt: . to you' out; then exit 1; fi
+done
