@@ -10,7 +10,7 @@
    afterward, and every line has one.
 3. An old favor can be called in only once, by either of us, all year.
 4. His tally of favors and mine agree.
-5. Whatever I say about the weather, he hears a hint in it.
+5. Whatever he recognizes as weather, he hears a hint in.
 6. Somebody backs up in the end, and it's never the one who had the better of the argument, unless
    they offered to or asked outright.
 7. I'm taken to have asked or offered only if I plainly did.

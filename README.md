@@ -49,13 +49,14 @@ or a translation, is only tested.
 |-|-|
 | No line of Thwaite's has the meaning of an outright demand. | None of his wordings reads as a request. Every one is tried. |
 | Your line keeps the meaning that he gave it then, no line is revised later, and his reckoning is exactly the sum of the lines' meanings. | What each meaning is worth, and that the reprint has a translation under every line, with scores that add up. |
-| Calling in a favor spends it, a spent one can't be called in, and no ledger operation makes it good again. | The same ledger is carried through the year. |
+| Calling in a favor spends it, a spent one can't be called in, and no ledger operation makes it good again. | The same ledger is carried through the year, and a line calls in a favor only by bringing one up. |
 | What either farmer's tally says he's owed is what the other's says he owes. | The printed tallies match the favors in the printed conversations. |
 | A remark that's recognized as being about the weather is always taken as a hint, or as a repeat of one. | Recognizing it. That goes by a list of words, so an unusual phrase can pass as small talk. |
-| Every remark but small talk uses up time, and somebody backs up when it runs out. Unless you offered or asked outright, it's never the one who was ahead in his reckoning. | That the time is eight remarks, how he picks a reply, and that careful play usually wins. |
+| Every remark but small talk uses up time, and somebody backs up when it runs out. Unless you offered or asked outright, it's never the one who was ahead in his reckoning. | That you're taken to have offered or asked only if you plainly did, that the time is eight remarks, how he picks a reply, and that careful play usually wins. |
 
 ## The code
 
 A line goes through `remarks` (its topic), `mind` (what it implies), `tactics` (what he'll mean in
 return) and `voice` (how he puts it). `meeting` keeps the transcript that `translation` reprints,
-`year` joins the meetings up, and `session` does all the reading and printing.
+`year` joins the meetings up, and `session` does all the reading and printing. `remarks` leaves
+demands and offers to `bluntness`, and favors to `reminders`.
