@@ -47,8 +47,33 @@ pub fn Meaning.effect(self) -> Effect? {
   }
 }
 
-pub fn Meaning.points(self) -> Int { @effect()?.points else 0 }
+pub fn Meaning.points(self) -> Int {
+  // A hint helps the farmer that it excuses, or else the other one.
+  claim if self is :hints(hint) {
+    result
+      == if (hint.about is :player) == hint.reason.excuses { hint.weight } else { -hint.weight }
+  }
+
+  // A favor helps whoever did it, whichever of them brings it up.
+  claim if self is :calls_in(favor) {
+    result != 0 and (result > 0) == (favor.by is :player) and result.abs() == favor.deed.worth
+  }
+
+  claim if self is :fibs(_) | :harps_on(_) { result == -1 }
+  claim if self is :bears_grudge { result == -2 }
+  claim if self is not (:hints(_) | :calls_in(_) | :fibs(_) | :harps_on(_) | :bears_grudge) {
+    result == 0
+  }
+
+  @effect()?.points else 0
+}
 
 pub fn Meaning.points_on(self, ground: Ground) -> Int {
+  // All of a meaning's points go to the one question that it bears on.
+  claim result == match self {
+    :hints(hint) | :fibs(hint) => if ground == hint.reason.ground { @points() } else { 0 }
+    else => if ground is :debt { @points() } else { 0 }
+  }
+
   if @effect() is some(effect) and effect.ground == ground { effect.points } else { 0 }
 }

@@ -25,6 +25,7 @@ pub type Meeting {
   claim @mind.hurry == total(@lines, :hurry)
   claim @mind.reversing == total(@lines, :reversing)
   claim @mind.debt == total(@lines, :debt)
+  claim @mind.lead() == @lines.sum(line => line.meaning.points())
 
   // A line's meaning is never revised.
   claim every method {

@@ -28,8 +28,16 @@ pub fn Mind.interpret(self, remark: Remark, ledger: Ledger) -> Meaning {
   // He hears a hint in any remark about the weather, even if it's one that he has heard before.
   claim if remark is :weather(_) { result is :hints(_) | :repeats(_) }
 
-  claim if result is :calls_in(favor) { ledger.is_open(favor) }
+  // Only a remark about a favor calls one in, and it's that one.
+  claim if result is :calls_in(favor) { remark == :favor(favor) and ledger.is_open(favor) }
+  claim if result is :harps_on(favor) { remark == :favor(favor) and not ledger.is_open(favor) }
   claim if remark is :favor(favor) and ledger.is_open(favor) { result == :calls_in(favor) }
+  claim if remark is :favor(favor) and not ledger.is_open(favor) { result == :harps_on(favor) }
+
+  // He never reads a demand or an offer into a remark on some other topic.
+  claim (result is :demands) == (remark is :demand)
+  claim (result is :offers) == (remark is :offer)
+  claim (result is :nothing) == (remark is :small_talk)
 
   match remark {
     :weather(weather) => @believe(hints.of_weather(@lane, weather))
