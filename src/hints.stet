@@ -32,6 +32,30 @@ pub fn Hint.helps(self) -> Side {
   if @reason.excuses { @about } else { @about.other() }
 }
 
+// What the lane has to be like for a hint to be true of it.
+pub spec fn is_true_of(hint: Hint, lane: Lane) -> Bool {
+  (his, other) = if hint.about is :player {
+    (lane.player, lane.neighbor)
+  } else {
+    (lane.neighbor, lane.player)
+  }
+
+  hint.load == his.load and match hint.reason {
+    :restless => his.load.handling is :restless
+    :awkward => his.load.handling is :awkward
+    :nimble => his.load.handling is :nimble
+    :threatened => his.load.fears is not none
+    :exposed => lane.without_cab == hint.about
+    :busy => his.errand is not none
+    :idle => his.errand is none
+    :far_gate => his.yards_to_gate >= 100
+    :near_gate => his.yards_to_gate < 100
+    :uphill => lane.hill_behind == hint.about
+    :blind => his.yards_to_gate > other.yards_to_gate
+    :basking | :clumsy | :skilled => true  // These are matters of opinion.
+  }
+}
+
 pub fn make(lane: Lane, about: Side, reason: Reason) -> Hint {
   load = lane.tractor(about).load
   Hint { about, reason, load, weight: weight(reason, lane.sky, load) }
@@ -81,6 +105,8 @@ fn further_from_gate(lane: Lane) -> Side {
 
 // Every hint that's true of this lane and helps this side.
 pub fn available(lane: Lane, side: Side) -> List<Hint> {
+  claim every hint in result { is_true_of(hint, lane) and hint.helps() == side }
+
   var all: List<Hint> = [
     make(lane, lane.hill_behind, :uphill),
     make(lane, further_from_gate(lane), :blind),

@@ -50,7 +50,7 @@ pub data Lane {
   neighbor: Tractor,
   hill_behind: Side,
   without_cab: Side,
-}
+} where player.yards_to_gate != neighbor.yards_to_gate  // One of them has further to go.
 
 pub fn Lane.tractor(self, side: Side) -> Tractor {
   if side is :player { @player } else { @neighbor }

@@ -27,14 +27,23 @@ pub type Meeting {
   claim @mind.debt == total(@lines, :debt)
   claim @mind.lead() == @lines.sum(line => line.meaning.points())
 
+  claim every method { @mind.lane == (old self).mind.lane }
+
   // A line's meaning is never revised.
   claim every method {
     @lines.size >= (old self).lines.size and @lines[..(old self).lines.size] == (old self).lines
   }
 
+  // He never asks outright, never makes the player's case, and never hints at what isn't so.
   claim every line in @lines {
-    if line.speaker is :neighbor { line.meaning is not :demands }
+    if line.speaker is :neighbor {
+      line.meaning is not :demands and line.meaning.points() <= 0 and is_honest(line, @mind.lane)
+    }
   }
+
+spec fn is_honest(line: Line, lane: Lane) -> Bool {
+  if line.meaning is :hints(hint) { hints.is_true_of(hint, lane) } else { true }
+}
 
 spec fn total(lines: [Line], ground: Ground) -> Int {
   lines.sum(line => line.meaning.points_on(ground))
@@ -98,7 +107,9 @@ pub fn Meeting.reply(self) -> read Line { @lines[@lines.size - 1] }
 // The transcript, his opinion and the ledger change together, from the one meaning.
 fn Meeting.record(edit self, take line: Line, edit ledger: Ledger) {
   proved require if line.meaning is :calls_in(favor) { ledger.is_open(favor) }
-  proved require if line.speaker is :neighbor { line.meaning is not :demands }
+  proved require if line.speaker is :neighbor {
+    line.meaning is not :demands and line.meaning.points() <= 0 and is_honest(line, @mind.lane)
+  }
 
   if line.meaning is :calls_in(favor) { ledger.call_in(favor) }
   @mind.absorb(line.meaning)

@@ -28,6 +28,17 @@ pub fn Mind.interpret(self, remark: Remark, ledger: Ledger) -> Meaning {
   // He hears a hint in any remark about the weather, even if it's one that he has heard before.
   claim if remark is :weather(_) { result is :hints(_) | :repeats(_) }
 
+  // A false hint never counts for the player, unless it's a hurry that he still takes on trust. And
+  // he never doubts a true one, unless it's a hurry once he's wary.
+  claim if result is :hints(hint) and hint.helps() is :player {
+    if hint.reason is :busy { not @is_wary } else { hints.is_true_of(hint, @lane) }
+  }
+
+  claim if result is :fibs(hint) {
+    hint.helps() is :player
+      and if hint.reason is :busy { @is_wary } else { not hints.is_true_of(hint, @lane) }
+  }
+
   // Only a remark about a favor calls one in, and it's that one.
   claim if result is :calls_in(favor) { remark == :favor(favor) and ledger.is_open(favor) }
   claim if result is :harps_on(favor) { remark == :favor(favor) and not ledger.is_open(favor) }

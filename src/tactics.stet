@@ -10,7 +10,10 @@ const decisive_lead = 5
 // `heard` is the meaning of the player's last line, which `mind` has already absorbed.
 pub fn reply(mind: Mind, ledger: Ledger, heard: Meaning, is_time_up: Bool) -> Meaning {
   claim result is :hints(_) | :calls_in(_) | :nothing | :stalls | :ends(_)
-  claim if result is :calls_in(favor) { ledger.is_open(favor) }
+  claim if result is :calls_in(favor) { ledger.is_open(favor) and favor.by is :neighbor }
+  claim if result is :hints(hint) {
+    hints.is_true_of(hint, mind.lane) and hint.helps() is :neighbor
+  }
 
   lead = mind.lead()
   if heard is :nothing { return :nothing }
