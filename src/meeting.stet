@@ -45,6 +45,8 @@ spec fn is_honest(line: Line, lane: Lane) -> Bool {
   if line.meaning is :hints(hint) { hints.is_true_of(hint, lane) } else { true }
 }
 
+fn is_in_his_words(line: Line) -> Bool { voice.phrasings(line.meaning).has(line.words) }
+
 spec fn total(lines: [Line], ground: Ground) -> Int {
   lines.sum(line => line.meaning.points_on(ground))
 }
@@ -59,6 +61,10 @@ spec fn spent(ledger: Ledger, deed: Deed) -> Int {
 
 // Thwaite speaks first.
 pub fn Meeting.new(lane: Lane, is_wary: Bool, has_grudge: Bool, variety: u32) -> Meeting {
+  claim result.lines is [first] and first.speaker is :neighbor and is_in_his_words(first)
+  claim result.lines[0].meaning == if has_grudge { :bears_grudge } else { :stands_firm }
+  claim result.mind.lane == lane and result.mind.is_wary == is_wary and result.ending is none
+
   meaning: Meaning = if has_grudge { :bears_grudge } else { :stands_firm }
   var mind = Mind { lane, is_wary }
   mind.absorb(meaning)
@@ -74,6 +80,7 @@ pub fn Meeting.exchange(edit self, words: Str, remark: Remark, edit ledger: Ledg
   // The player's line keeps what he made of it then, and he goes by what his own line means.
   claim @heard().meaning == (old self).mind.interpret(remark, old ledger)
   claim @heard().words == words and @heard().speaker is :player and @reply().speaker is :neighbor
+  claim is_in_his_words(@reply())
   claim @ending == if @reply().meaning is :ends(ending) { some(ending) } else { none }
 
   // Every call of a favor spends it, and a spent one can't be called, so no favor is called twice.

@@ -4,13 +4,28 @@ import ./hints { Hint }
 import ./lane { Load }
 import ./meanings { Ending, Meaning }
 
+// The meanings that his wordings fit. They don't look at whom a hint is about or who did a favor,
+// so for one that helped the player they'd say the opposite of its translation.
+pub spec fn has_words_for(meaning: Meaning) -> Bool {
+  match meaning {
+    :hints(hint) => (hint.about is :neighbor) == hint.reason.excuses
+    :calls_in(favor) => favor.by is :neighbor
+    :nothing | :stands_firm | :bears_grudge | :stalls | :ends(_) => true
+    :repeats(_) | :fibs(_) | :harps_on(_) | :waits | :demands | :offers => false
+  }
+}
+
 // `turn` picks among the ways that he has of saying the same thing.
 pub fn say(meaning: Meaning, turn: Size) -> Text {
+  proved require has_words_for(meaning)
+  claim never panics
+  claim phrasings(meaning).has(result)
+
   ways = phrasings(meaning)
   ways[turn % ways.size]
 }
 
-fn phrasings(meaning: Meaning) -> List<Text> {
+pub fn phrasings(meaning: Meaning) -> List<Text> {
   match meaning {
     :hints(hint) => hinting(hint)
     :calls_in(favor) => [reminiscing(favor.deed)]
