@@ -106,6 +106,7 @@ fn further_from_gate(lane: Lane) -> Side {
 // Every hint that's true of this lane and helps this side.
 pub fn available(lane: Lane, side: Side) -> List<Hint> {
   claim every hint in result { is_true_of(hint, lane) and hint.helps() == side }
+  claim every hint in result { hint == make(lane, hint.about, hint.reason) }
 
   var all: List<Hint> = [
     make(lane, lane.hill_behind, :uphill),

@@ -1,6 +1,6 @@
 // One conversation in the lane, from the greeting until somebody backs up.
 import ./favors { Deed, Ledger }
-import ./hints { Ground }
+import ./hints { Ground, Reason }
 import ./lane { Lane, Side }
 import ./meanings { Ending, Meaning }
 import ./mind { Mind }
@@ -40,6 +40,18 @@ pub type Meeting {
       line.meaning is not :demands and line.meaning.points() <= 0 and is_honest(line, @mind.lane)
     }
   }
+
+  // A hint counts once in a meeting, whichever farmer drops it.
+  claim every about: Side, reason: Reason {
+    times_counted(@lines, about, reason)
+      == if @mind.raised.has(hints.make(@mind.lane, about, reason)) { 1 } else { 0 }
+  }
+
+spec fn times_counted(lines: [Line], about: Side, reason: Reason) -> Int {
+  lines.count(
+    line => line.meaning is :hints(hint) and hint.about == about and hint.reason == reason
+  )
+}
 
 spec fn is_honest(line: Line, lane: Lane) -> Bool {
   if line.meaning is :hints(hint) { hints.is_true_of(hint, lane) } else { true }
@@ -83,6 +95,11 @@ pub fn Meeting.exchange(edit self, words: Str, remark: Remark, edit ledger: Ledg
   claim is_in_his_words(@reply())
   claim @ending == if @reply().meaning is :ends(ending) { some(ending) } else { none }
 
+  // He doesn't wave a hint away as a repeat unless it has really been counted.
+  claim if @heard().meaning is :repeats(hint) {
+    times_counted((old self).lines, hint.about, hint.reason) == 1
+  }
+
   // Every call of a favor spends it, and a spent one can't be called, so no favor is called twice.
   claim every deed: Deed {
     calls(@heard(), deed) + calls(@reply(), deed) == spent(ledger, deed) - spent(old ledger, deed)
@@ -114,6 +131,7 @@ pub fn Meeting.reply(self) -> read Line { @lines[@lines.size - 1] }
 // The transcript, his opinion and the ledger change together, from the one meaning.
 fn Meeting.record(edit self, take line: Line, edit ledger: Ledger) {
   proved require if line.meaning is :calls_in(favor) { ledger.is_open(favor) }
+  proved require if line.meaning is :hints(hint) { @mind.is_new(hint) }
   proved require if line.speaker is :neighbor {
     line.meaning is not :demands and line.meaning.points() <= 0 and is_honest(line, @mind.lane)
   }

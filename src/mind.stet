@@ -17,6 +17,12 @@ pub data Mind {
 // Above zero, he thinks that the player has the better claim to the lane.
 pub fn Mind.lead(self) -> Int { @hurry + @reversing + @debt }
 
+// Hints are compared whole, so a new one also has to have the load and weight that this lane gives
+// it.
+pub spec fn Mind.is_new(self, hint: Hint) -> Bool {
+  hint == hints.make(@lane, hint.about, hint.reason) and not @raised.has(hint)
+}
+
 pub fn Mind.absorb(edit self, meaning: Meaning) {
   @hurry += meaning.points_on(:hurry)
   @reversing += meaning.points_on(:reversing)
@@ -27,6 +33,10 @@ pub fn Mind.absorb(edit self, meaning: Meaning) {
 pub fn Mind.interpret(self, remark: Remark, ledger: Ledger) -> Meaning {
   // He hears a hint in any remark about the weather, even if it's one that he has heard before.
   claim if remark is :weather(_) { result is :hints(_) | :repeats(_) }
+
+  // A hint is a repeat just when it has been raised before.
+  claim if result is :hints(hint) { @is_new(hint) }
+  claim if result is :repeats(hint) { @raised.has(hint) }
 
   // A false hint never counts for the player, unless it's a hurry that he still takes on trust. And
   // he never doubts a true one, unless it's a hurry once he's wary.

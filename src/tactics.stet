@@ -15,6 +15,8 @@ pub fn reply(mind: Mind, ledger: Ledger, heard: Meaning, is_time_up: Bool) -> Me
     hints.is_true_of(hint, mind.lane) and hint.helps() is :neighbor
   }
 
+  claim if result is :hints(hint) { mind.is_new(hint) }
+
   lead = mind.lead()
   if heard is :nothing { return :nothing }
   if heard is :demands { return :ends(:is_offended) }
