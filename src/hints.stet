@@ -57,6 +57,8 @@ pub spec fn is_true_of(hint: Hint, lane: Lane) -> Bool {
 }
 
 pub fn make(lane: Lane, about: Side, reason: Reason) -> Hint {
+  claim result.about == about and result.reason == reason
+
   load = lane.tractor(about).load
   Hint { about, reason, load, weight: weight(reason, lane.sky, load) }
 }

@@ -27,7 +27,10 @@ pub type Meeting {
   claim @mind.debt == total(@lines, :debt)
   claim @mind.lead() == @lines.sum(line => line.meaning.points())
 
-  claim every method { @mind.lane == (old self).mind.lane }
+  // The lane doesn't change under them, and nor does his trust in the player's hurry.
+  claim every method {
+    @mind.lane == (old self).mind.lane and @mind.is_wary == (old self).mind.is_wary
+  }
 
   // A line's meaning is never revised.
   claim every method {
@@ -46,6 +49,10 @@ pub type Meeting {
     times_counted(@lines, about, reason)
       == if @mind.raised.has(hints.make(@mind.lane, about, reason)) { 1 } else { 0 }
   }
+
+  // The player has eight remarks, not counting small talk.
+  claim @remarks_left
+    == 8 - @lines.count(line => line.speaker is :player and line.meaning is not :nothing)
 
 spec fn times_counted(lines: [Line], about: Side, reason: Reason) -> Int {
   lines.count(
@@ -114,9 +121,30 @@ pub fn Meeting.exchange(edit self, words: Str, remark: Remark, edit ledger: Ledg
     if ending.reverser is :neighbor { @mind.lead() > 0 } else { @mind.lead() <= 0 }
   }
 
+  // Small talk changes nothing, and only a demand gives offense.
+  claim if remark is :small_talk { @ending is none and @mind == (old self).mind }
+  claim (@ending == :is_offended) == (remark is :demand)
+
+  // An offer is always taken up, and it's a favor just when the player wasn't behind.
+  claim (@ending == :is_obliged) == (remark is :offer and (old self).mind.lead() >= 0)
+  claim if remark is :offer { @ending is some(:is_obliged | :prevails) }
+
+  // Otherwise the player backs up just when still 5 behind after the remark, or out of time and not
+  // ahead.
+  spec lead = (old self).mind.lead() + (old self).mind.interpret(remark, old ledger).points()
+  claim if remark is not (:small_talk | :demand | :offer) {
+    (@ending == :prevails) == (lead <= -5 or (@remarks_left == 0 and lead <= 0))
+  }
+
+  // He never sits on while 5 behind. With time left, he doesn't give way to a smaller lead while he
+  // has a hint to drop.
+  claim if @ending is none and remark is not :small_talk { @mind.lead() < 5 }
+  claim if @ending == :gives_way and @remarks_left > 0 and lead <= 5 {
+    every hint in hints.available(@mind.lane, :neighbor) { @mind.raised.has(hint) }
+  }
+
   heard = @mind.interpret(remark, ledger)
   @record(Line { speaker: :player, words, meaning: heard }, edit ledger)
-  if heard is not :nothing { @remarks_left -= 1 }
 
   reply = tactics.reply(@mind, ledger, heard, is_time_up: @remarks_left == 0)
   his_words = voice.say(reply, Int(@variety) + @lines.size / 2)
@@ -128,7 +156,7 @@ pub fn Meeting.exchange(edit self, words: Str, remark: Remark, edit ledger: Ledg
 pub fn Meeting.heard(self) -> read Line { @lines[@lines.size - 2] }
 pub fn Meeting.reply(self) -> read Line { @lines[@lines.size - 1] }
 
-// The transcript, his opinion and the ledger change together, from the one meaning.
+// The transcript, his opinion, the time and the ledger change together, from the one meaning.
 fn Meeting.record(edit self, take line: Line, edit ledger: Ledger) {
   proved require if line.meaning is :calls_in(favor) { ledger.is_open(favor) }
   proved require if line.meaning is :hints(hint) { @mind.is_new(hint) }
@@ -137,6 +165,7 @@ fn Meeting.record(edit self, take line: Line, edit ledger: Ledger) {
   }
 
   if line.meaning is :calls_in(favor) { ledger.call_in(favor) }
+  if line.speaker is :player and line.meaning is not :nothing { @remarks_left -= 1 }
   @mind.absorb(line.meaning)
   @lines.push(line)
 }

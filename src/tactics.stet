@@ -17,6 +17,10 @@ pub fn reply(mind: Mind, ledger: Ledger, heard: Meaning, is_time_up: Bool) -> Me
 
   claim if result is :hints(hint) { mind.is_new(hint) }
 
+  // He answers anything but small talk, and he doesn't just sit there if he's behind.
+  claim (result is :nothing) == (heard is :nothing)
+  claim if result is :stalls { mind.lead() <= 0 }
+
   lead = mind.lead()
   if heard is :nothing { return :nothing }
   if heard is :demands { return :ends(:is_offended) }
