@@ -34,13 +34,9 @@ fn results(choose: fn(Meeting, Ledger) -> Remark) -> List<Int> {
   var years = List.filled(4, 0)
   for seed in 0..200 {
     var game = Year.new(u32(seed))
-    loop {
-      var talk = game.next_meeting() else break
-      while talk.ending is none {
-        talk.exchange("…", choose(talk, game.ledger), edit game.ledger)
-      }
-
-      _ = game.close(talk)
+    while not game.is_over() {
+      while game.meeting.ending is none { game.exchange("…", choose(game.meeting, game.ledger)) }
+      _ = game.close()
     }
 
     years[game.outcomes.count(outcome => outcome.errand is not none and outcome.is_through())] += 1

@@ -3,8 +3,6 @@ import io
 import printf
 import unicode
 import ./aftermath
-import ./favors { Ledger }
-import ./meeting { Meeting }
 import ./narration
 import ./page
 import ./remarks
@@ -33,17 +31,16 @@ pub fn play(seed: u32) {
   show(help)
 
   var year = Year.new(seed), input = io.stdin()
-  loop {
-    var meeting = year.next_meeting() else break
+  while not year.is_over() {
     if not year.outcomes.is_empty() {
-      show("Press Enter to go on to {meeting.mind.lane.season.month}, or type quit.")
+      show("Press Enter to go on to {year.meeting.mind.lane.season.month}, or type quit.")
       if next_line(edit input) is none { return }
     }
 
-    play_meeting(edit meeting, edit year.ledger, edit input)
-    if meeting.ending is none { return }
+    play_meeting(edit year, edit input)
+    if year.meeting.ending is none { return }
 
-    show(aftermath.of_meeting(year.close(meeting)))
+    show(aftermath.of_meeting(year.close()))
     show(aftermath.tallies(year.ledger))
   }
 
@@ -62,13 +59,13 @@ fn next_line(edit input: io.Reader) -> Text? {
 }
 
 // Plays until somebody backs up or the player leaves, and then reprints the conversation.
-fn play_meeting(edit meeting: Meeting, edit ledger: Ledger, edit input: io.Reader) {
-  lane = meeting.mind.lane
+fn play_meeting(edit year: Year, edit input: io.Reader) {
+  lane = year.meeting.mind.lane
   show(scenery.describe(lane))
-  show(scenery.debts(ledger))
-  show(narration.speech(meeting.lines[0]))
+  show(scenery.debts(year.ledger))
+  show(narration.speech(year.meeting.lines[0]))
 
-  while meeting.ending is none {
+  while year.meeting.ending is none {
     line = next_line(edit input) else {
       show("You climb down and walk home. The tractors are believed to be there still.")
       break
@@ -78,15 +75,15 @@ fn play_meeting(edit meeting: Meeting, edit ledger: Ledger, edit input: io.Reade
       "" => {}
       "help" | "?" => show(help)
       "look" => show(scenery.describe(lane))
-      "favors" | "favours" => show(scenery.debts(ledger))
+      "favors" | "favours" => show(scenery.debts(year.ledger))
       else => {
-        meeting.exchange(line, remarks.read(line, lane, ledger), edit ledger)
-        show("\n{narration.exchange(meeting)}")
+        year.exchange(line, remarks.read(line, lane, year.ledger))
+        show("\n{narration.exchange(year.meeting)}")
       }
     }
   }
 
   show(page.heading("What was meant"))
-  show(translation.reprint(meeting.lines))
-  show(translation.reckoning(meeting.mind))
+  show(translation.reprint(year.meeting.lines))
+  show(translation.reckoning(year.meeting.mind))
 }

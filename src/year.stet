@@ -4,6 +4,7 @@ import ./favors { Deed, Favor, Ledger }
 import ./lane { Errand, Lane, Season }
 import ./meanings { Ending }
 import ./meeting { Meeting }
+import ./remarks { Remark }
 
 pub data Outcome {
   errand: Errand?,
@@ -13,8 +14,10 @@ pub data Outcome {
 
 pub fn Outcome.is_through(self) -> Bool { @ending.reverser is :neighbor }
 
-pub type Year {
-  pub ledger: Ledger,
+// A year can't be copied, so there's no going back to a ledger from before a favor was spent.
+pub unique type Year {
+  pub readonly ledger: Ledger,
+  pub readonly meeting: Meeting,  // The one that's going on, or the last once the year is over.
   pub readonly outcomes: List<Outcome>,
   lanes: List<Lane>,
   seed: u32,
@@ -32,17 +35,25 @@ pub fn Year.new(seed: u32) -> Year {
     lanes.push(lane.draw(edit rng, season, if day == free_day { none } else { errands[day] }))
   }
 
-  Year { ledger, outcomes: [], lanes, seed }
+  Year { ledger, meeting: meeting_after([], lanes[0], seed), outcomes: [], lanes, seed }
 }
 
-// Returns none when the year is over.
-pub fn Year.next_meeting(self) -> Meeting? {
+fn meeting_after(outcomes: [Outcome], scene: Lane, seed: u32) -> Meeting {
   Meeting.new(
-    try @lanes.get(@outcomes.size),
-    is_wary: @outcomes.any(outcome => outcome.has_bluffed),
-    has_grudge: @outcomes.any(outcome => outcome.ending is :is_offended),
-    variety: @seed +% u32(@outcomes.size),
+    scene,
+    is_wary: outcomes.any(outcome => outcome.has_bluffed),
+    has_grudge: outcomes.any(outcome => outcome.ending is :is_offended),
+    variety: seed +% u32(outcomes.size),
   )
+}
+
+pub fn Year.is_over(self) -> Bool { @outcomes.size == @lanes.size }
+
+// Adds the player's line and Thwaite's reply to the meeting that's going on.
+pub fn Year.exchange(edit self, words: Str, remark: Remark) {
+  require @meeting.ending is none
+
+  @meeting.exchange(words, remark, edit @ledger)
 }
 
 table reversal(season: Season) -> Deed {
@@ -52,17 +63,21 @@ table reversal(season: Season) -> Deed {
   :december  => :december_reversal
 }
 
-pub fn Year.close(edit self, meeting: Meeting) -> Outcome {
-  ending = meeting.ending else panic("only a finished meeting is closed")
-  scene = meeting.mind.lane
+// Settles a meeting that has ended, and begins the next if there is one.
+pub fn Year.close(edit self) -> Outcome {
+  require not @is_over()
+
+  ending = @meeting.ending else panic("only a finished meeting is closed")
+  scene = @meeting.mind.lane
   if ending is :is_obliged {
     @ledger.record(Favor { deed: reversal(scene.season), by: :player })
   }
 
   errand = scene.player.errand
   has_claimed_hurry =
-    meeting.mind.raised.any(hint => hint.about is :player and hint.reason is :busy)
+    @meeting.mind.raised.any(hint => hint.about is :player and hint.reason is :busy)
   outcome = Outcome { errand, ending, has_bluffed: errand is none and has_claimed_hurry }
   @outcomes.push(outcome)
+  if @lanes.get(@outcomes.size) is some(next) { @meeting = meeting_after(@outcomes, next, @seed) }
   outcome
 }

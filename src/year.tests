@@ -1,20 +1,18 @@
-import ./remarks { Remark }
-
 // Plays the next meeting, and offers to back up if the remarks don't finish it.
 fn Year.meet(edit self, said: [Remark]) -> Meeting {
-  var talk = @next_meeting() else panic("the year is over")
   for remark in said + [:offer] {
-    if talk.ending is none { talk.exchange("…", remark, edit @ledger) }
+    if @meeting.ending is none { @exchange("…", remark) }
   }
 
-  _ = @close(talk)
+  talk = @meeting
+  _ = @close()
   talk
 }
 
 test "a year has four meetings and one free day, which isn't the last" (seed: u32) {
   var game = Year.new(seed)
   for season in Season.all { expect game.meet([]).mind.lane.season == season }
-  expect game.next_meeting() is none
+  expect game.is_over()
   expect game.outcomes.count(outcome => outcome.errand is none) == 1
   expect game.outcomes[3].errand is not none
 }
