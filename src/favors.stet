@@ -33,6 +33,8 @@ pub fn Ledger.new() -> Ledger { Ledger { doers: Map(), spent: Set() } }
 
 // Thwaite starts one ahead, since only the player can earn more.
 pub fn draw(edit rng: random.Rng) -> Ledger {
+  claim result.spent.is_empty()
+
   var ledger = Ledger.new()
   for index, deed in rng.sample(old_deeds, 5) {
     ledger.record(Favor { deed, by: if index < 2 { :player } else { :neighbor } })
@@ -43,6 +45,10 @@ pub fn draw(edit rng: random.Rng) -> Ledger {
 
 pub fn Ledger.record(edit self, favor: Favor) {
   require not @doers.has(favor.deed)
+  claim identical(@spent, old @spent)
+  claim every deed: Deed {
+    @doers.get(deed) == if deed == favor.deed { some(favor.by) } else { (old self).doers.get(deed) }
+  }
 
   @doers[favor.deed] = favor.by
 }

@@ -1,7 +1,16 @@
 // The game's command line.
 import cli
 import io
+import ./favors
+import ./meeting
 import ./session
+import ./year
+
+// A run plays one year, and nothing is said or spent outside it. So what's proved of a year holds
+// of the whole game.
+claim before year.Year.new(_) { not year.Year.new called }
+claim never uses meeting.Meeting.exchange except [year.Year.exchange]
+claim never uses favors.Ledger.call_in except [year.Year.exchange]
 
 // Negotiate a narrow lane with a farmer who says everything indirectly.
 data Options {

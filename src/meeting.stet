@@ -74,6 +74,8 @@ spec fn calls(line: Line, deed: Deed) -> Int {
   if line.meaning is :calls_in(favor) and favor.deed == deed { 1 } else { 0 }
 }
 
+pub spec fn times_called(lines: [Line], deed: Deed) -> Int { lines.sum(line => calls(line, deed)) }
+
 spec fn spent(ledger: Ledger, deed: Deed) -> Int {
   if ledger.spent.has(deed) { 1 } else { 0 }
 }

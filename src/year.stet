@@ -3,7 +3,7 @@ import random
 import ./favors { Deed, Favor, Ledger }
 import ./lane { Errand, Lane, Season }
 import ./meanings { Ending }
-import ./meeting { Meeting }
+import ./meeting { Line, Meeting, times_called }
 import ./remarks { Remark }
 
 pub data Outcome {
@@ -21,6 +21,24 @@ pub unique type Year {
   pub readonly outcomes: List<Outcome>,
   lanes: List<Lane>,
   seed: u32,
+  earlier_lines: ProofOnly<List<Line>> = proof_only([]),  // From the meetings before this one.
+}
+  // No favor is called in twice, by either farmer, all year.
+  claim every deed: Deed { times_called(@transcript(), deed) <= 1 }
+
+  // A favor is spent just when some line has called it in.
+  claim every deed: Deed {
+    times_called(@transcript(), deed) == if @ledger.spent.has(deed) { 1 } else { 0 }
+  }
+
+  // No line drops out of that count, or is revised, when one meeting gives way to the next.
+  claim every method { continues(@transcript(), (old self).transcript()) }
+
+// Every line that has been said this year.
+spec fn Year.transcript(self) -> [Line] { @earlier_lines + @meeting.lines }
+
+spec fn continues(lines: [Line], earlier: [Line]) -> Bool {
+  lines.size >= earlier.size and lines[..earlier.size] == earlier
 }
 
 // The player has an errand on three days. The free one is never the last, so that a favor that's
@@ -78,6 +96,10 @@ pub fn Year.close(edit self) -> Outcome {
     @meeting.mind.raised.any(hint => hint.about is :player and hint.reason is :busy)
   outcome = Outcome { errand, ending, has_bluffed: errand is none and has_claimed_hurry }
   @outcomes.push(outcome)
-  if @lanes.get(@outcomes.size) is some(next) { @meeting = meeting_after(@outcomes, next, @seed) }
+  if @lanes.get(@outcomes.size) is some(next) {
+    @earlier_lines = proof_only(@transcript())
+    @meeting = meeting_after(@outcomes, next, @seed)
+  }
+
   outcome
 }
