@@ -22,6 +22,11 @@ const old_deeds: List<Deed> = [:ram, :baler, :ladder, :ditch, :calving, :wedding
 pub data Favor { deed: Deed, by: Side }
 
 pub type Ledger { pub readonly doers: Map<Deed, Side>, pub readonly spent: Set<Deed> }
+  // Nothing forgets a favor, or changes who did it.
+  claim every method {
+    every deed, by in (old self).doers { @doers.get(deed) == by }
+  }
+
   // Nothing makes a spent favor good again.
   claim every method {
     every deed: Deed {

@@ -24,6 +24,9 @@ pub type Remark =
 
 // A line makes one remark. If it touches on several topics, the first of these is the one he hears.
 pub fn read(line: Str, lane: Lane, ledger: Ledger) -> Remark {
+  // He never hears a favor that wasn't done, or takes one farmer's for the other's.
+  claim if result is :favor(favor) { ledger.doers.get(favor.deed) == favor.by }
+
   sentences = clauses.sentences(line)
   if line is "..." | "…" | "wait" { return :silence }
   if sentences.any(bluntness.is_demand) { return :demand }

@@ -1,7 +1,7 @@
 // A game: four meetings, and what carries over from each to the next.
 import random
 import ./favors { Deed, Favor, Ledger }
-import ./lane { Errand, Lane, Season }
+import ./lane { Errand, Lane, Season, Side }
 import ./meanings { Ending }
 import ./meeting { Line, Meeting, times_called }
 import ./remarks { Remark }
@@ -70,6 +70,7 @@ pub fn Year.is_over(self) -> Bool { @outcomes.size == @lanes.size }
 // Adds the player's line and Thwaite's reply to the meeting that's going on.
 pub fn Year.exchange(edit self, words: Str, remark: Remark) {
   require @meeting.ending is none
+  claim identical(@ledger.doers, (old self).ledger.doers)
 
   @meeting.exchange(words, remark, edit @ledger)
 }
@@ -84,6 +85,24 @@ table reversal(season: Season) -> Deed {
 // Settles a meeting that has ended, and begins the next if there is one.
 pub fn Year.close(edit self) -> Outcome {
   require not @is_over()
+  claim @outcomes == (old self).outcomes + [result] and (old self).meeting.ending == result.ending
+
+  // Backing up handsomely earns the player a favor, and nothing else changes who owes whom.
+  spec earned = reversal((old self).meeting.mind.lane.season)
+  claim identical(@ledger.spent, (old self).ledger.spent)
+  claim every deed: Deed {
+    @ledger.doers.get(deed)
+      == if result.ending is :is_obliged and deed == earned {
+        some(Side.player)
+      } else {
+        (old self).ledger.doers.get(deed)
+      }
+  }
+
+  // He starts every later meeting 2 ahead if the player has ever asked outright, and level if not.
+  claim if @outcomes.size < @lanes.size {
+    @meeting.mind.lead() == if @outcomes.any(past => past.ending is :is_offended) { -2 } else { 0 }
+  }
 
   ending = @meeting.ending else panic("only a finished meeting is closed")
   scene = @meeting.mind.lane
