@@ -1,6 +1,8 @@
-// A lane and a ledger that the tests share.
-import ./favors { Favor, Ledger }
-import ./lane { Lane, Tractor }
+// A lane, a ledger and the meanings that the tests share.
+import ./favors { Deed, Favor, Ledger }
+import ./hints { Hint, Reason }
+import ./lane { Lane, Load, Side, Tractor }
+import ./meanings { Ending, Meaning }
 
 pub const ram = Favor { deed: :ram, by: :player }
 pub const baler = Favor { deed: :baler, by: :player }
@@ -19,4 +21,18 @@ pub fn ledger() -> Ledger {
   var book = Ledger.new()
   for favor in [ram, baler, ditch] { book.record(favor) }
   book
+}
+
+// Every meaning of a kind that he can have, with every hint, whomever it helps.
+pub fn his_meanings() -> List<Meaning> {
+  var all: List<Meaning> = [:nothing, :stands_firm, :bears_grudge, :stalls]
+  for ending in Ending.all { all.push(:ends(ending)) }
+  for deed in Deed.all { all.push(:calls_in(Favor { deed, by: :neighbor })) }
+  for about in Side.all {
+    for reason in Reason.all {
+      for load in Load.all { all.push(:hints(Hint { about, reason, load, weight: 1 })) }
+    }
+  }
+
+  all
 }

@@ -1,5 +1,6 @@
 import ./meeting { Meeting }
 import ./samples { july }
+import ./voice
 
 test "every line has its translation under it, and the scores add up to his reckoning" {
   var ledger = samples.ledger()
@@ -37,4 +38,33 @@ test "a translation is in the speaker's own person" {
 
 test "every meaning has a translation" (speaker: Side, meaning: Meaning) {
   expect not blunt(speaker, meaning).is_blank()
+}
+
+// He's proved to drop no other kind of hint.
+fn helps_him_and_fits_the_load(hint: Hint) -> Bool {
+  hint.helps() is :neighbor and match hint.reason {
+    :restless => hint.load.handling is :restless
+    :awkward => hint.load.handling is :awkward
+    :nimble => hint.load.handling is :nimble
+    :threatened => hint.load.fears is not none
+    else => true
+  }
+}
+
+// Only a reader can tell that a wording hints at its translation and asks for nothing. So when this
+// test fails, read the new lines before you copy them into the file.
+const phrasebook: [u8] = embed "golden/phrasebook.txt"
+
+test "all that he can say is in the phrasebook, above what it means" {
+  var entries = List<Text>()
+  for meaning in samples.his_meanings() {
+    if meaning is :hints(hint) and not helps_him_and_fits_the_load(hint) { continue }
+
+    wordings = voice.phrasings(meaning).join("\n")
+    entries.push_unique("{wordings}\n  = {blunt(:neighbor, meaning)}")
+  }
+
+  listed = phrasebook.utf8_lossy().trim().split_text("\n\n").map(entry => copy entry)
+  expect entries.filter(entry => not listed.has(entry)) == []
+  expect listed.filter(entry => not entries.has(entry)) == []
 }

@@ -1,23 +1,7 @@
 import unicode
 import ./bluntness
 import ./clauses
-import ./favors { Favor }
-import ./hints { Reason }
-import ./lane { Side }
-
-// Every meaning that he has words for.
-fn his_meanings() -> List<Meaning> {
-  var all: List<Meaning> = [:nothing, :stands_firm, :bears_grudge, :stalls]
-  for ending in Ending.all { all.push(:ends(ending)) }
-  for deed in Deed.all { all.push(:calls_in(Favor { deed, by: :neighbor })) }
-  for about in Side.all {
-    for reason in Reason.all {
-      for load in Load.all { all.push(:hints(Hint { about, reason, load, weight: 1 })) }
-    }
-  }
-
-  all
-}
+import ./samples { his_meanings }
 
 test "nothing that he can say would be a demand or an offer if the player said it" {
   for words in his_meanings().flat_map(phrasings) {
