@@ -1,3 +1,6 @@
+import ./favors { Deed }
+import ./hints { Reason }
+import ./lane { Load }
 import ./meeting { Meeting }
 import ./samples { july }
 import ./voice
@@ -38,6 +41,99 @@ test "a translation is in the speaker's own person" {
 
 test "every meaning has a translation" (speaker: Side, meaning: Meaning) {
   expect not blunt(speaker, meaning).is_blank()
+}
+
+// Returns the translation that's printed under a line, with its score, as one row.
+fn printed(speaker: Side, meaning: Meaning) -> Text {
+  reprint([Line { speaker, words: "…", meaning }]).replace("\n         ", " ").lines()[1].trim()
+}
+
+// How a reader would tell each reason, the question that it bears on, and whom it helps when it's
+// said of the player.
+table telltale(reason: Reason) -> (Str, Str, Side) {
+  :restless   => ("won't wait", "hurry", :player)
+  :threatened => ("will suffer", "hurry", :player)
+  :exposed    => ("no cab", "hurry", :player)
+  :busy       => ("somewhere to be", "hurry", :player)
+  :idle       => ("nothing better to do", "hurry", :neighbor)
+  :basking    => ("enjoying", "hurry", :neighbor)
+  :awkward    => ("can't reverse with", "reversing", :player)
+  :nimble     => ("in a moment", "reversing", :neighbor)
+  :far_gate   => ("too far", "reversing", :player)
+  :near_gate  => ("right behind", "reversing", :neighbor)
+  :uphill     => ("that hill", "reversing", :player)
+  :blind      => ("bad light", "reversing", :player)
+  :clumsy     => ("no good", "reversing", :player)
+  :skilled    => ("better reverser", "reversing", :neighbor)
+}
+
+fn persons_in(text: Str) -> List<Str> {
+  words = text.lower_ascii().replace("'", " ").replace(".", " ")
+  var persons = List<Str>()
+  if words.words().any(word => word is "i" | "my" | "me") { persons.push("speaker") }
+  if words.words().any(word => word is "you" | "your") { persons.push("listener") }
+  persons
+}
+
+fn score(ground: Str, points: Int, to: Side) -> Text {
+  "[{ground}: {points} to {if to is :player { "you" } else { "him" }}]"
+}
+
+test "every hint's translation names its farmer, reason, load and score, and no other" {
+  speaker = each(Side.all)
+  about = each(Side.all)
+  reason = each(Reason.all)
+  (_, ground, helped) = telltale(reason)
+  for load in Load.all {
+    for weight in 1..=3 {
+      hint = Hint { about, reason, load, weight }
+      meant = blunt(speaker, :hints(hint))
+      expect persons_in(meant) == [if about == speaker { "speaker" } else { "listener" }]
+      expect Reason.all.filter(other => meant.contains(telltale(other).0)) == [reason]
+
+      names_load = reason is :restless | :threatened | :awkward | :nimble
+      named = Load.all.filter(other => meant.contains(" {other.name}"))
+      expect named == Load.all.filter(other => names_load and other == load)
+      if reason is :threatened and load.fears is some(weather) {
+        expect meant.contains("in the {weather.name}.")
+      }
+
+      to = if about is :player { helped } else { helped.other() }
+      expect printed(speaker, :hints(hint)) == "= {meant} {score(ground, weight, to)}"
+      expect printed(speaker, :repeats(hint)) == "= As has been mentioned: {meant}"
+      expect printed(speaker, :fibs(hint))
+        == "= I hope you're fool enough to believe this: {meant} {score(ground, 1, :neighbor)}"
+    }
+  }
+}
+
+table deed_telltale(deed: Deed) -> Str {
+  :april_reversal     => "April"
+  :july_reversal      => "July"
+  :september_reversal => "September"
+  :december_reversal  => "December"
+  else                => deed.name
+}
+
+test "every favor's translation names that favor, who owes it and who gains" {
+  speaker = each(Side.all)
+  favor = Favor { deed: each(Deed.all), by: each(Side.all) }
+  called = printed(speaker, :calls_in(favor))
+  raked_up = printed(speaker, :harps_on(favor))
+  for meant in [called, raked_up] {
+    expect Deed.all.filter(deed => meant.contains(deed_telltale(deed))) == [favor.deed]
+  }
+
+  expect called.starts_with(if favor.by == speaker { "= You owe me " } else { "= I owe you " })
+  expect called.ends_with(score("debt", favor.deed.worth, favor.by))
+  expect raked_up.ends_with("was settled. [debt: 1 to him]")
+}
+
+test "the player's other meanings" {
+  expect printed(:player, :nothing) == "= I am making a noise."
+  expect printed(:player, :waits) == "= I'm hoping that you'll crack."
+  expect printed(:player, :demands) == "= Back up. I was raised in a barn."
+  expect printed(:player, :offers) == "= I'll back up."
 }
 
 // He's proved to drop no other kind of hint.
