@@ -89,6 +89,10 @@ pub fn of_gate(lane: Lane, about: Side) -> Hint {
 
 // The hint in a remark of the player's about the weather. It may well be one that helps Thwaite.
 pub fn of_weather(lane: Lane, weather: Weather) -> Hint {
+  // Bad weather helps the farmer that it would really trouble.
+  claim is_true_of(result, lane)
+  claim result.helps() == if weather is :fine { Side.neighbor } else { result.about }
+
   match weather {
     :fine => make(lane, :player, :basking)
     :mud => make(lane, lane.hill_behind, :uphill)
@@ -99,6 +103,11 @@ pub fn of_weather(lane: Lane, weather: Weather) -> Hint {
       make(lane, lane.without_cab, :exposed)
     }
   }
+}
+
+pub proof fn todays_weather_counts_most(lane: Lane, weather: Weather) {
+  claim of_weather(Lane { ..lane, sky: weather }, weather).weight
+    >= max(2, of_weather(lane, weather).weight)
 }
 
 fn further_from_gate(lane: Lane) -> Side {

@@ -30,9 +30,36 @@ pub fn Mind.absorb(edit self, meaning: Meaning) {
   if meaning is :hints(hint) { @raised.push(hint) }
 }
 
+// Whether a hint is about the farmer and the topic that a remark was about.
+spec fn is_drawn_from(hint: Hint, remark: Remark) -> Bool {
+  match remark {
+    :weather(:fine) => hint.about is :player and hint.reason is :basking
+    :weather(:mud) | :hill => hint.reason is :uphill
+    :weather(:fog) => hint.reason is :blind
+    :weather(kind) =>
+      hint.reason is :exposed or (hint.reason is :threatened and hint.load.fears == kind)
+    :cab => hint.reason is :exposed
+    :load(side) => hint.about == side and hint.reason is :restless | :awkward | :nimble
+    :gate(side, none) => hint.about == side and hint.reason is :near_gate | :far_gate
+    :gate(side, some(:easy)) => hint.about == side and hint.reason is :near_gate
+    :gate(side, some(:hard)) => hint.about == side and hint.reason is :far_gate
+    :reversing(side, :easy) => hint.about == side and hint.reason is :skilled
+    :reversing(side, :hard) => hint.about == side and hint.reason is :clumsy
+    :hurry(side) => hint.about == side and hint.reason is :busy
+    :leisure(side) => hint.about == side and hint.reason is :idle
+    :favor(_) | :demand | :offer | :silence | :small_talk => false
+  }
+}
+
 pub fn Mind.interpret(self, remark: Remark, ledger: Ledger) -> Meaning {
   // He hears a hint in any remark about the weather, even if it's one that he has heard before.
   claim if remark is :weather(_) { result is :hints(_) | :repeats(_) }
+
+  // A remark on any of the lane's topics is a hint about that farmer and that topic.
+  claim match result {
+    :hints(hint) | :repeats(hint) | :fibs(hint) => is_drawn_from(hint, remark)
+    else => remark is :favor(_) | :demand | :offer | :silence | :small_talk
+  }
 
   // A hint is a repeat just when it has been raised before.
   claim if result is :hints(hint) { @is_new(hint) }
