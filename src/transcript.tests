@@ -1,22 +1,30 @@
 // Plays whole years through main, and checks the rules against nothing but what was printed.
+import random
 import server/scenarios { run_command }
 import ./main
 
-table Typed | words: Str {
-  rain      | "Looks like rain."
-  sun       | "Lovely day."
-  mud       | "Muddy underfoot."
-  load      | "That's a fine load."
-  gate      | "Handy gate, that."
-  late      | "I mustn't be late."
-  ram       | "How's the ram?"
-  ditch     | "That was a deep ditch."
-  owed      | "One good turn deserves another."
-  owing     | "I owe you."
-  reversal  | "I backed up last time."
-  chat      | "How's the wife?"
-  offer     | "After you."
-  demand    | "Back up!"
+// A line's translation has to have one of the phrases in its last column.
+table Typed | words: Str                        | gists: Str {
+  rain      | "Looks like rain."                | "in the rain, no cab"
+  sun       | "Lovely day."                     | "I'm enjoying this"
+  mud       | "Muddy underfoot."                | "that hill"
+  fog       | "Murky, this."                    | "bad light"
+  load      | "That's a fine load."             | "won't wait, You can't reverse with, You could reverse in"
+  gate      | "Handy gate, that."               | "right behind you"
+  far       | "It's a long way to the orchard." | "My gate is too far"
+  late      | "I mustn't be late."              | "I have somewhere to be"
+  tie       | "Nice tie."                       | "You have somewhere to be"
+  slippers  | "Comfortable slippers?"           | "You have nothing better"
+  narrow    | "It's narrow here."               | "I'm no good"
+  silence   | "..."                             | "you'll crack"
+  ram       | "How's the ram?"                  | "the ram, a noise"
+  ditch     | "That was a deep ditch."          | "the ditch, a noise"
+  owed      | "One good turn deserves another." | "You owe me, raking up"
+  owing     | "I owe you."                      | "I owe you, raking up"
+  reversal  | "I backed up last time."          | "backing up in, a noise"
+  chat      | "How's the wife?"                 | "a noise"
+  offer     | "After you."                      | "I'll back up"
+  demand    | "Back up!"                        | "in a barn"
 }
 
 // Joins up wrapped rows, and returns the lines of the output.
@@ -35,7 +43,7 @@ fn signed(score: Str) -> Int {
 fn after(line: Str, marker: Str) -> Str? { line.cut_text(marker).1 }
 
 fn check_meeting(printed: Str) {
-  (live, some(reprint)) = printed.cut_text("--- What was meant") else return
+  (live, some(reprint)) = printed.cut_text("--- What was meant") else panic("no reprint")
   lines = unwrapped(reprint)
 
   // He is quoted as he spoke, and every line has a translation under it.
@@ -58,6 +66,60 @@ fn check_meeting(printed: Str) {
 
   if live.contains("Thwaite backs up") { expect lead > 0 }
   if live.contains("You back up to the orchard") { expect lead <= 0 }
+
+  // What he's seen to do is what his last line meant.
+  last_word = lines.last_where(line => line.starts_with("= ")) else panic("nothing was said")
+  expect live.contains("Thwaite backs up") == last_word.contains("I'll back up")
+  expect live.contains("You back up to the orchard") == last_word.contains("Back you go")
+  expect live.contains("You back up handsomely") == last_word.contains("now I owe you")
+  expect live.contains("He switches off") == last_word.contains("You asked")
+
+  scene = live.words().list().join(" ")
+  for at, line in lines {
+    if line.starts_with("Thwaite: ") { expect can_be_seen(lines[at + 1], scene) }
+  }
+}
+
+fn yards_to(gate: Str, scene: Str) -> Int {
+  after(scene, "The {gate} gate is ")?.words().first()?.to_int() else panic("no distance")
+}
+
+// Whether the description of the lane bears out one of his translations.
+fn can_be_seen(meant: Str, scene: Str) -> Bool {
+  (yours, some(rest)) = scene.cut_text("Thwaite has ") else panic("he isn't described")
+  his = rest.cut_text("He owes you for").0
+  if meant.contains("no cab") { return his.contains("no cab") }
+  if meant.contains("that hill") { return his.contains("steep hill") }
+  if meant.contains("somewhere to be") { return his.contains("a tie") }
+  if meant.contains("too far") { return yards_to("chapel", his) >= 100 }
+  if meant.contains("right behind") { return yards_to("orchard", yours) < 100 }
+  if meant.contains("bad light") { return yards_to("chapel", his) > yards_to("orchard", yours) }
+  if noun_after(meant, "with only the ") is some(noun) { return yours.contains(noun) }
+  if noun_after(meant, "= My ") is some(noun) { return his.contains(noun) }
+  if noun_after(meant, "reverse with the ") is some(noun) { return his.contains(noun) }
+
+  true
+}
+
+fn noun_after(line: Str, marker: Str) -> Str? {
+  after(line, marker)?.words().first()?.trim_suffix(".")
+}
+
+// Every line that was typed is reprinted in order, above a translation that fits it.
+fn check_player(meetings: [Str], typed: [Typed]) {
+  var next = 0
+  for printed in meetings {
+    lines = unwrapped(printed)
+    for at, line in lines {
+      if not line.starts_with("You: ") { continue }
+
+      expect line == "You: \"{typed[next].words}\""
+      expect typed[next].gists.split_text(", ").any(gist => lines[at + 1].contains(gist))
+      next += 1
+    }
+
+    next += 1  // This line answers "Press Enter".
+  }
 }
 
 fn check_favors(output: Str) {
@@ -76,12 +138,66 @@ fn check_favors(output: Str) {
   }
 }
 
+// Each meeting lists the favors that the last one did, without those that were called in, and with
+// any that was earned.
+fn check_lists(meetings: [Str]) {
+  var owed = listed(meetings[0], "He owes you for: ")
+  var owing = listed(meetings[0], "You owe him for: ")
+  for at, printed in meetings {
+    expect listed(printed, "He owes you for: ") == owed
+    expect listed(printed, "You owe him for: ") == owing
+    for line in unwrapped(printed) {
+      rest = after(line, "= You owe me for ") else after(line, "= I owe you for ") else continue
+      (favor, some(score)) = rest.cut_text(". [debt: ") else panic("a favor with no score")
+      edit list = if signed(score) > 0 { owed } else { owing }
+      _ = list.remove(list.find(favor) else panic("a favor that wasn't listed"))
+    }
+
+    if printed.contains("You back up handsomely") {
+      owed.push("backing up in {["April", "July", "September", "December"][at]}")
+    }
+  }
+}
+
+fn listed(printed: Str, heading: Str) -> List<Text> {
+  lines = unwrapped(printed)
+  favors = lines.filter_map(line => after(line, heading)).first() else panic("no list")
+  favors.trim_suffix(".")
+    .split_text("; ")
+    .filter(favor => favor != "nothing")
+    .map(favor => copy favor)
+}
+
+// Plays the lines, and then talks of favors until the year is out.
+fn check_year(seed: u32, typed: [Typed]) {
+  var all = copy typed
+  for _ in 0..18 { all.extend([Typed.owing, :owed]) }
+
+  game = run_command("--seed {seed}", input: all.map(line => "{line.words}\n").join(""))
+  expect game.exit_code == 0 and game.stdout.contains("--- The year")
+
+  parts = game.stdout.split_text("You meet Thwaite")
+  meetings = parts[1..]
+  expect meetings.size == 4
+  for printed in meetings { check_meeting(printed) }
+  check_player(meetings, all)
+  check_favors(game.stdout)
+  check_lists(meetings)
+}
+
 test "the printed year keeps the rules" (seed: u32, typed: List<Typed>) with scenarios {
-  input = typed.map(line => "{line.words}\n").join("") + "I owe you.\nOne good turn.\n".repeat(18)
-  scenarios.run(main.main, autostart: false, () => {
-    game = run_command("--seed {seed}", input: input)
-    expect game.exit_code == 0 and game.stdout.contains("--- The year")
-    for printed in game.stdout.split_text("You meet Thwaite") { check_meeting(printed) }
-    check_favors(game.stdout)
-  })
+  scenarios.run(main.main, autostart: false, () => check_year(seed, typed))
+}
+
+// Generated lists are short, and soon make an offer or a demand.
+test "and so does a year of long arguments" with scenarios {
+  var rng = random.new(1)
+  sideways = Typed.all.filter(line => line is not (:offer | :demand))
+  scenarios.run(
+    main.main,
+    autostart: false,
+    () => for seed in 0..40 {
+      check_year(u32(seed), List.filled_by(40, _ => sideways[rng.below(sideways.size)]))
+    },
+  )
 }
