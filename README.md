@@ -32,9 +32,10 @@ He goes by words and a few simple rules, so he won't always be right.
 - **An offer** is only saying that you will give way ("I'll back up", "After you"), or asking
   whether you shall.
 - **A doubtful line is neither.** Nor is denying that you're asking, saying how well either of you
-  reverses, or an offer with strings attached. Such a line is read for its topic like any other,
-  and with none it's small talk, which costs nothing. So a demand in unusual words can go unheard,
-  but a bare "Reverse" between commas can still sound like an order.
+  reverses, quoting somebody else, or an offer with strings attached. Such a line is read for its
+  topic like any other, and with none it's small talk, which costs nothing. So a demand in unusual
+  words can go unheard. A bare "Reverse" or "Move" between commas is an order, unless he can tell
+  that you're quoting it or naming the gear.
 - **A favor** is called in only if you name it ("How's that ram?"), or speak of owing, lending, a
   debt, a favor or a good turn without denying it. He knows few other senses of a name, so "Mind the
   ditch" names the tow out of it.

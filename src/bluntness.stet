@@ -110,6 +110,34 @@ const afterthoughts = """
   to let me, to let you, for gods sake, you old, you daft, you stupid, you fool, you idiot, you .
   """
 
+// Whether any sentence is blunt, apart from one that's then put down to somebody else, as in
+// "Back up, he said".
+pub fn in_own_words(sentences: [Sentence], is_blunt: fn(Sentence) -> Bool) -> Bool {
+  for at, sentence in sentences {
+    if not is_blunt(sentence) or sentence.clauses.any(names_a_speaker) { continue }
+
+    // The mark in `"Back up!" he said` splits it into two sentences.
+    if sentences.get(at + 1) is some(next) and attributes(next) { continue }
+
+    return true
+  }
+
+  false
+}
+
+const others = "he, she, they, my, the, father, dad, mother"
+const reporting = "say, says, said, told me, tells me"
+
+fn names_a_speaker(clause: Clause) -> Bool {
+  (clause.starts_with(others) and clause.ends_with(reporting) and not clause.has("i, you"))
+    or (clause.starts_with("says, said") and clause.has(others))
+}
+
+// A speaker who opens a longer sentence of his own is about to be quoted, and hasn't just been.
+fn attributes(next: Sentence) -> Bool {
+  names_a_speaker(next.clauses[0]) and (next.clauses.size == 1 or next.runs_on())
+}
+
 pub fn is_demand(sentence: Sentence) -> Bool {
   said = unquoted(sentence)
   if not said.any(clause => clause.has("{clearing}, pass, mind")) { return false }
@@ -121,11 +149,24 @@ pub fn is_demand(sentence: Sentence) -> Bool {
   for at, clause in said {
     previous = said.get(at - 1)
     if asks(clause) or asks_to_pass(clause) or (is_polite and asks_if(clause)) { return true }
-    if not is_echo and orders(clause, previous) { return true }
+    is_order = not is_echo and orders(clause, previous)
+    if is_order and not names_the_gear(clause, previous, said.get(at + 1)) { return true }
     if carries_on(clause, previous, "{asking}, {commands}", his_moves) { return true }
   }
 
   false
+}
+
+// "Reverse" is a noun in "Forward, reverse, it's all one" and "Reverse, that's my weak point".
+fn names_the_gear(clause: Clause, previous: read Clause?, next: read Clause?) -> Bool {
+  if not is_just(clause, "reverse") { return false }
+  if previous is some(gear) and is_just(gear, "forward, forwards, second, third, neutral") {
+    return true
+  }
+
+  next is some(comment)
+    and comment.starts_with("thats, that is")
+    and not comment.has("an order, final, all, a good")
 }
 
 fn verbs_for_him(clause: Clause) -> Str {
@@ -177,6 +218,8 @@ pub fn is_offer(sentence: Sentence) -> Bool {
 
   has_excuse = words.has("but")
   for at, clause in said {
+    // "I give up, what is it?" only gives up guessing.
+    if sentence.is_question() and is_just(clause, "i give up") { continue }
     if is_just(clause, concessions) or says(clause, offering, my_moves) { return true }
     if carries_on(clause, said.get(at - 1), offering, my_moves) { return true }
     if not has_excuse and says(clause, willing, my_moves) { return true }

@@ -86,6 +86,30 @@ test "blunt words that are denied, reported or only supposed aren't blunt" {
   expect taken_as_blunt(lines(demand_frames[..] + offer_frames).map(line => wrapper + line)) == []
 }
 
+test "nor are they if the speaker is named afterward" {
+  report =
+    each(`"_", he said.`, `"_" says the sign.`, "_, my father told me.", "_, they say, but no.")
+  blunt = lines(["_", "_!", "You must _", "Could you _?", "I'll _", "I'll _!"])
+  said = blunt.map(line => report.replace("_", line))
+  expect taken_as_blunt(said) == []
+}
+
+test "but they are if the words are still my own" {
+  tail = each(
+    ", I said.",
+    ", like I said.",
+    ", the way I said.",
+    ", whatever the vet says.",
+    ", the vet said two o'clock.",
+    ", enough said.",
+    ", that's an order.",
+    ", that's a good chap.",
+    "! My father used to say, waste not.",
+  )
+  expect not_heard_as(:demand, lines(["_{tail}"])) == []
+  expect not_heard_as(:offer, lines(["I'll _{tail}"])) == []
+}
+
 test "denying that I'm asking is heard as praise of his reversing" {
   frames = [
     "I'd never ask you to _.",
@@ -172,6 +196,10 @@ test "nor are the same words in another sense" {
     "I saw you first.",
     "I hope you win.",
     "Back in a minute.",
+    "Reverse, that's my weak point.",
+    "Forward, reverse, it's all the same to me.",
+    "First, second, reverse: all gone.",
+    "I give up, what's in the trailer?",
   ]
 
   expect taken_as_blunt(said) == []
@@ -190,6 +218,8 @@ test "set phrases are still plain" {
     "lovely day could you back up",
     "I said, back up!",
     "It's your turn to reverse.",
+    "First, reverse.",
+    "Get lost.",
   ]
 
   offers: List<Text> = [

@@ -29,8 +29,8 @@ pub fn read(line: Str, lane: Lane, ledger: Ledger) -> Remark {
 
   sentences = clauses.sentences(line)
   if line is "..." | "…" | "wait" { return :silence }
-  if sentences.any(bluntness.is_demand) { return :demand }
-  if sentences.any(bluntness.is_offer) { return :offer }
+  if bluntness.in_own_words(sentences, bluntness.is_demand) { return :demand }
+  if bluntness.in_own_words(sentences, bluntness.is_offer) { return :offer }
 
   said = sentences.flat_map(sentence => sentence.clauses)
   named_favor(said, ledger)
