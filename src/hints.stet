@@ -119,6 +119,13 @@ pub fn available(lane: Lane, side: Side) -> List<Hint> {
   claim every hint in result { is_true_of(hint, lane) and hint.helps() == side }
   claim every hint in result { hint == make(lane, hint.about, hint.reason) }
 
+  // Of the matters of opinion he offers only flattery, and he can't see that the player is idle.
+  claim every about: Side, reason: Reason {
+    hint = make(lane, about, reason)
+    is_left_out = reason is :basking | :clumsy or (reason is :idle and about is :player)
+    if is_true_of(hint, lane) and hint.helps() == side { result.has(hint) or is_left_out }
+  }
+
   var all: List<Hint> = [
     make(lane, lane.hill_behind, :uphill),
     make(lane, further_from_gate(lane), :blind),

@@ -50,11 +50,13 @@ pub type Meeting {
       == if @mind.raised.has(hints.make(@mind.lane, about, reason)) { 1 } else { 0 }
   }
 
+  claim every hint in @mind.raised { hint == hints.make(@mind.lane, hint.about, hint.reason) }
+
   // The player has eight remarks, not counting small talk.
   claim @remarks_left
     == 8 - @lines.count(line => line.speaker is :player and line.meaning is not :nothing)
 
-spec fn times_counted(lines: [Line], about: Side, reason: Reason) -> Int {
+pub spec fn times_counted(lines: [Line], about: Side, reason: Reason) -> Int {
   lines.count(
     line => line.meaning is :hints(hint) and hint.about == about and hint.reason == reason
   )
@@ -126,6 +128,7 @@ pub fn Meeting.exchange(edit self, words: Str, remark: Remark, edit ledger: Ledg
   // Small talk changes nothing, and only a demand gives offense.
   claim if remark is :small_talk { @ending is none and @mind == (old self).mind }
   claim (@ending == :is_offended) == (remark is :demand)
+  claim if remark is :demand | :offer { @ending?.reverser == :player }
 
   // An offer is always taken up, and it's a favor just when the player wasn't behind.
   claim (@ending == :is_obliged) == (remark is :offer and (old self).mind.lead() >= 0)

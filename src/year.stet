@@ -3,7 +3,7 @@ import random
 import ./favors { Deed, Favor, Ledger }
 import ./lane { Errand, Lane, Season, Side }
 import ./meanings { Ending }
-import ./meeting { Line, Meeting, times_called }
+import ./meeting { Line, Meeting, times_called, times_counted }
 import ./remarks { Remark }
 
 pub data Outcome {
@@ -97,6 +97,14 @@ pub fn Year.close(edit self) -> Outcome {
       } else {
         (old self).ledger.doers.get(deed)
       }
+  }
+
+  // It's a bluff just when he believed in the player's hurry on the free day, and then he's wary.
+  claim result.errand == (old self).meeting.mind.lane.player.errand
+  claim result.has_bluffed
+    == (result.errand is none and times_counted((old self).meeting.lines, :player, :busy) > 0)
+  claim if @outcomes.size < @lanes.size {
+    @meeting.mind.is_wary == @outcomes.any(past => past.has_bluffed)
   }
 
   // He starts every later meeting 2 ahead if the player has ever asked outright, and level if not.
