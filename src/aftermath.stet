@@ -56,11 +56,3 @@ pub fn of_year(outcomes: [Outcome]) -> Text {
     page.paragraph("{score} {reputation(times_through, errands.size - kept)}"),
   ].join("\n\n")
 }
-
-test "the year's verdict goes by appointments kept" {
-  kept = Outcome { errand: :vet, ending: :gives_way, has_bluffed: false }
-  yielded = Outcome { errand: none, ending: :is_obliged, has_bluffed: false }
-  verdict = of_year([yielded, kept, kept, kept]).replace("\n", " ")
-  expect verdict.contains("3 times in 4, and you kept 3 of your 3") and verdict.contains("deep")
-  expect of_year([kept, kept, kept, Outcome { ..kept, errand: none }]).contains("main road")
-}

@@ -40,6 +40,28 @@ test "the weather is heard ahead of a load or a gate" {
   expect heard("All this hay, and clouds over the gate") == :weather(:rain)
 }
 
+test "of any two topics, he hears the one that comes first in his order" {
+  in_order = [
+    "Back up!",
+    "After you.",
+    "How's that ram?",
+    "Looks like rain.",
+    "Handy gate.",
+    "Steep, that.",
+    "Fine ewes.",
+    "I'm late.",
+    "I can't reverse.",
+    "I owe you.",
+  ]
+
+  for at, first in in_order {
+    for later in in_order[at + 1..] {
+      expect heard(first) != heard(later) and heard(later) is not :small_talk
+      expect heard("{first} {later}") == heard(first) and heard("{later} {first}") == heard(first)
+    }
+  }
+}
+
 test "loads" {
   expect heard("That's a fine lot of hay") == :load(:player)
   expect heard("The sheep look well") == :load(:neighbor)
