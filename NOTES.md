@@ -15,6 +15,7 @@
    they offered to or asked outright.
 7. I'm taken to have asked or offered only if I plainly did.
 8. No line of mine calls in a favor without bringing one up.
+9. His hints are true of the lane, and neither they nor the favors that he calls in ever help me.
 
 ## Other rules
 - Nothing is saved between runs, and the player can leave after any of the year's meetings.
@@ -22,6 +23,8 @@
   named favor, the weather, a gate, the hill or a cab, a load, the time, reversing, favors in general.
 - Denying that I'm asking him to reverse is heard as "You're good at reversing." So is denying that
   he has to.
+- Blunt words are a quotation if somebody else is named as saying them, before or after. "I give up"
+  in a question only gives up guessing.
 - A line with no topic that he knows is small talk. It costs no time, and he makes no point in reply.
   `...` or `wait` is a silence, which does cost time. A blank line is ignored.
 - A hint is worth 1 to 3 points, and counts once in a meeting, whichever farmer drops it.
@@ -33,7 +36,8 @@
   up. A month alone doesn't name a reversal, but "Remember April?" or "I backed up last time" does.
 - A spent favor, or a claim that he doesn't believe, costs the player a point.
 - He knows where the gates are, and whether he's busy (a tie) or not (slippers). He believes in the
-  player's hurry until they plead it on the free day, and never after that meeting.
+  player's hurry until they plead it on the free day, and never after that meeting. But he never
+  corrects a mistake that suits him.
 - The player backs up if still 5 behind after a remark. He backs up if his answer would leave him 5
   behind, or if he's behind with no answer that he's willing to give. After eight remarks whoever is
   behind backs up, and in a tie it's the player.
