@@ -50,14 +50,14 @@ or a translation, is only tested.
 |-|-|
 | No line of Thwaite's has the meaning of an outright demand, and each is one of the wordings of its own meaning. | That no wording is a request. Every sentence has to be a plain statement with no word of wanting or moving, or be on a list that somebody has read. |
 | His hints and favors never help you, and he's never given one to put into words that would. | That each wording fits its translation. [The phrasebook](src/golden/phrasebook.txt) has every pair, and a change to either fails until it's copied there. |
-| His hints are true of the lane, and he doubts a false one that would help you. How well you reverse is only opinion, he takes your hurry on trust until he's wary, and weather can be a threat without being today's. | That the lane you're shown is that lane, and which hint or favor he picks. |
+| His hints are true of the lane, and a false one of yours never counts for you. How well you reverse is only opinion, he takes your hurry on trust until he's wary, and weather can be a threat without being today's. | That the lane you're shown is that lane, and which hint or favor he picks. |
 | Your line keeps the meaning that he gave it then, and no line is revised later. The hint he hears is about the farmer and the topic of your remark. | Finding that farmer and topic in your words. That every line is reprinted above its translation, and that each translation names the right farmer, reason, load and favor. All of those are tried. |
 | His reckoning is exactly the sum of the lines' meanings. A hint is worth 1 to 3 points to the farmer that it helps, and counts once in a meeting. A fib or a spent favor costs you 1. | Which hints are excuses, and that the printed scores add up. Only some hints' and favors' exact worth is tested. |
 | No favor is called in twice, by either farmer, in a whole run of the game. One is spent just when a line has called it in, and your line calls one in only if it's heard as a remark about that favor. | That a line is heard so only if it brings a favor up. |
 | What either farmer's tally says he's owed is what the other's says he owes. A favor never changes hands, and only an offer made while level or ahead earns a new one. | That the printed tallies and lists match the favors in the printed conversations. |
 | A remark that's recognized as being about the weather is always taken as a hint, or as a repeat of one that has counted. | Recognizing it. That goes by a list of words, so an unusual phrase can pass as small talk. |
 | Somebody backs up by your eighth remark, not counting small talk. Unless you offered or asked outright, it's never the one who was ahead in his reckoning. | That you're taken to have offered or asked only if you plainly did, and that careful play usually wins. |
-| You back up if you're still 5 behind after a remark, and otherwise only if you offered, asked, or ran out of time without being ahead. He never sits on while 5 behind. With time left, he doesn't give way to a lead of 5 or less while he has a hint to drop. | Whether he gives way to a greater lead, or has an answer that saves him. |
+| You back up if you're still 5 behind after any remark but small talk, and otherwise only if you offered, asked, or ran out of time without being ahead. He never sits on while 5 behind. With time left, he doesn't give way to a lead of 5 or less while he has a hint to drop. | Whether he gives way to a greater lead, or has an answer that saves him. |
 | A demand loses the meeting, and starts you 2 behind in each later one. He's wary just when he has believed in your hurry on a day when you had no errand. | That a year has four meetings and one free day, and what you're told of the outcome. |
 
 The proofs don't rule out a crash. A few things are checked as the game runs, and would stop it: the

@@ -44,6 +44,9 @@ spec fn continues(lines: [Line], earlier: [Line]) -> Bool {
 // The player has an errand on three days. The free one is never the last, so that a favor that's
 // earned on it can be spent.
 pub fn Year.new(seed: u32) -> Year {
+  claim result.outcomes.is_empty() and result.ledger.spent.is_empty()
+  claim result.meeting.mind.lead() == 0 and not result.meeting.mind.is_wary
+
   var rng = random.new(seed)
   ledger = favors.draw(edit rng)
   errands = rng.sample(Errand.all, Season.all.size)
@@ -70,7 +73,9 @@ pub fn Year.is_over(self) -> Bool { @outcomes.size == @lanes.size }
 // Adds the player's line and Thwaite's reply to the meeting that's going on.
 pub fn Year.exchange(edit self, words: Str, remark: Remark) {
   require @meeting.ending is none
-  claim identical(@ledger.doers, (old self).ledger.doers)
+  claim @meeting.lines.size == (old self).meeting.lines.size + 2 and @meeting.heard().words == words
+  claim @meeting.heard().meaning == (old self).meeting.mind.interpret(remark, (old self).ledger)
+  claim identical(@ledger.doers, (old self).ledger.doers) and @outcomes == (old self).outcomes
 
   @meeting.exchange(words, remark, edit @ledger)
 }
