@@ -141,3 +141,14 @@ test "everyday weather is translated as a hint" with scenarios {
       == ["{lambs} [hurry: 3 to you]", no_cab, "As has been mentioned: {lambs}"]
   })
 }
+
+test "quoting somebody else doesn't end the meeting" with scenarios {
+  with_game(() => {
+    said = [
+      `"Back up," said Metcalfe.`,
+      `Metcalfe shouted, "Back up!"`,
+      "Shift, my father called it.",
+    ]
+    expect translations(1, said) == List.filled(3, copy "I am making a noise.")
+  })
+}
