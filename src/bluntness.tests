@@ -94,6 +94,28 @@ test "nor are they if the speaker is named afterward" {
   expect taken_as_blunt(said) == []
 }
 
+test "a quotation is anybody's, however they said it and whichever comes first" {
+  speaker = each("Metcalfe", "old Mrs Dent", "our Jack", "your brother", "somebody")
+  verb = each("said", "shouted", "yells", "told me", "asked me", "wrote")
+  frames = ["_, {speaker} {verb}.", "{speaker} {verb}, _.", "'_,' {verb} {speaker}."]
+  blunt = ["Back up", "You must reverse", "I'll give way", "After you"]
+  said = frames.flat_map(frame => blunt.map(words => frame.replace("_", words)))
+  expect taken_as_blunt(said) == []
+}
+
+test "a quotation in quotation marks needs no words that he knows around it" {
+  (open, close) = each((`"`, `"`), ("“", "”"))
+  frame = each("_ bawled Metcalfe.", "Her last words: _", "There's a sign, _, by the chapel.")
+  blunt = lines(["_!", "Be nice. _.", "Could you _?", "I'll _,"])
+  expect taken_as_blunt(blunt.map(words => frame.replace("_", "{open}{words}{close}"))) == []
+}
+
+test "a quotation of my own is still blunt" {
+  frame = each(`"_"`, `"_," I said.`, `I said, "_!"`, `Never mind "lovely day". _!`, `"_.`)
+  expect not_heard_as(:demand, lines([frame])) == []
+  expect not_heard_as(:offer, lines([frame.replace("_", "I'll _")])) == []
+}
+
 test "but they are if the words are still my own" {
   tail = each(
     ", I said.",
