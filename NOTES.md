@@ -23,8 +23,9 @@
   named favor, the weather, a gate, the hill or a cab, a load, the time, reversing, favors in general.
 - Denying that I'm asking him to reverse is heard as "You're good at reversing." So is denying that
   he has to.
-- Blunt words are a quotation if somebody else is named as saying them, before or after. "I give up"
-  in a question only gives up guessing.
+- Blunt words are a quotation if somebody else is named as saying them, before or after, or if
+  they're in quotation marks with more around them than "I said". "I give up" in a question only
+  gives up guessing.
 - A line with no topic that he knows is small talk. It costs no time, and he makes no point in reply.
   `...` or `wait` is a silence, which does cost time. A blank line is ignored.
 - A hint is worth 1 to 3 points, and counts once in a meeting, whichever farmer drops it.

@@ -2,6 +2,7 @@
 //
 // Either one ends a meeting, so a doubtful clause counts as neither. A plain clause is made of
 // asides, an opening, a way of moving, and where to. Words that fit none of those make it doubtful.
+import unicode
 import ./clauses { Clause, Sentence }
 
 const moves = """
@@ -110,27 +111,55 @@ const afterthoughts = """
   to let me, to let you, for gods sake, you old, you daft, you stupid, you fool, you idiot, you .
   """
 
-// Whether any sentence is blunt, apart from one that's then put down to somebody else, as in
+// Returns the sentences that are the player's own, and not put down to somebody else, as in
 // "Back up, he said".
-pub fn in_own_words(sentences: [Sentence], is_blunt: fn(Sentence) -> Bool) -> Bool {
+pub fn own_sentences(line: Str) -> List<Sentence> {
+  sentences = clauses.sentences(without_quotations(line))
+  var own = List<Sentence>()
   for at, sentence in sentences {
-    if not is_blunt(sentence) or sentence.clauses.any(names_a_speaker) { continue }
+    if sentence.clauses.any(names_a_speaker) { continue }
 
-    // The mark in `"Back up!" he said` splits it into two sentences.
+    // The mark in "Back up! he said" splits it into two sentences.
     if sentences.get(at + 1) is some(next) and attributes(next) { continue }
 
-    return true
+    own.push(sentence)
   }
 
-  false
+  own
 }
 
-const others = "he, she, they, my, the, father, dad, mother"
-const reporting = "say, says, said, told me, tells me"
+// What's in quotation marks is the player's own only if there's no more around it than "I said".
+// Otherwise a word stands in for it, so that `Reverse "psychology"` doesn't become an order.
+fn without_quotations(line: Str) -> Text {
+  parts = unicode.split_where(line, c => c is '"' | '“' | '”')
+  if parts.size % 2 == 0 { return line }  // The marks aren't in pairs.
+
+  outside = parts.chunks(2).map(pair => pair[0])
+  is_mine = clauses.sentences(outside.join(", "))
+    .all(sentence => sentence.clauses.all(clause => clause.without(asides).is_empty()))
+  if is_mine { line } else { outside.join(" something ") }
+}
+
+const reported = """
+  says, said, told me, tells me, asked me, asks me, shouted, shouts, yelled, yells, cried, cries,
+  bellowed, roared, muttered, replied, wrote, reads, called it, calls it, puts it
+  """
+const reporting = "{reported}, say, tell me, call it, put it, motto"
+
+// These leave the words mine, as in "Like I said", "Whatever the vet says" and "Enough said".
+const nobody_else = "i, im, ive, id, you, what, whatever, enough, be said"
 
 fn names_a_speaker(clause: Clause) -> Bool {
-  (clause.starts_with(others) and clause.ends_with(reporting) and not clause.has("i, you"))
-    or (clause.starts_with("says, said") and clause.has(others))
+  if not clause.has(reporting) or clause.has(nobody_else) { return false }
+
+  words = clause.without(asides)
+  speaker = if words.starts_with(reported) {
+    words.after(reported)
+  } else {
+    words.before_ending(reporting)
+  }
+
+  speaker?.is_empty() == false
 }
 
 // A speaker who opens a longer sentence of his own is about to be quoted, and hasn't just been.

@@ -111,7 +111,8 @@ test "a quotation in quotation marks needs no words that he knows around it" {
 }
 
 test "a quotation of my own is still blunt" {
-  frame = each(`"_"`, `"_," I said.`, `I said, "_!"`, `Never mind "lovely day". _!`, `"_.`)
+  frame =
+    each(`"_"`, `"_," I said.`, `I said, "_!"`, `Never mind "lovely day". _!`, `6" of mud. _.`)
   expect not_heard_as(:demand, lines([frame])) == []
   expect not_heard_as(:offer, lines([frame.replace("_", "I'll _")])) == []
 }
@@ -124,6 +125,8 @@ test "but they are if the words are still my own" {
     ", whatever the vet says.",
     ", the vet said two o'clock.",
     ", enough said.",
+    ", it has to be said.",
+    ", put it this way.",
     ", that's an order.",
     ", that's a good chap.",
     "! My father used to say, waste not.",

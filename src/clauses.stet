@@ -56,8 +56,8 @@ fn of_words(words: [Str]) -> Clause { Clause { text: " {words.join(" ")} . " } }
 
 pub fn Sentence.is_question(self) -> Bool { @text.ends_with("?") }
 
-// It comes straight after the last one's mark, with a closing quote or a comma and no space.
-pub fn Sentence.runs_on(self) -> Bool { ["\"", "”", ","].any(mark => @text.starts_with(mark)) }
+// It comes straight after the last one's mark, with a comma and no space.
+pub fn Sentence.runs_on(self) -> Bool { @text.starts_with(",") }
 
 // All of the sentence's words as one clause, with its conjunctions and fillers left in.
 pub fn Sentence.whole(self) -> Clause { of_words(words_of(@text)) }

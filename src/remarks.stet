@@ -27,12 +27,13 @@ pub fn read(line: Str, lane: Lane, ledger: Ledger) -> Remark {
   // He never hears a favor that wasn't done, or takes one farmer's for the other's.
   claim if result is :favor(favor) { ledger.doers.get(favor.deed) == favor.by }
 
-  sentences = clauses.sentences(line)
   if line is "..." | "…" | "wait" { return :silence }
-  if bluntness.in_own_words(sentences, bluntness.is_demand) { return :demand }
-  if bluntness.in_own_words(sentences, bluntness.is_offer) { return :offer }
 
-  said = sentences.flat_map(sentence => sentence.clauses)
+  own = bluntness.own_sentences(line)
+  if own.any(bluntness.is_demand) { return :demand }
+  if own.any(bluntness.is_offer) { return :offer }
+
+  said = clauses.sentences(line).flat_map(sentence => sentence.clauses)
   named_favor(said, ledger)
     else first_in(said, clause => weather(clause, lane.sky))
     else first_in(said, gate)
