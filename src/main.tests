@@ -152,3 +152,20 @@ test "quoting somebody else doesn't end the meeting" with scenarios {
     expect translations(1, said) == List.filled(3, copy "I am making a noise.")
   })
 }
+
+test "words that only look like an order don't end the meeting" with scenarios {
+  with_game(() => {
+    said = [
+      "Back up the lane, there's a gate.",
+      "I can't turn, reverse, or move.",
+      "My worst gear: reverse.",
+      "Reverse, in this mud!",
+    ]
+    expect translations(1, said) == [
+      "Your gate is too far back to reverse to. [reversing: 1 to him]",
+      "I am making a noise.",
+      "I'm no good at reversing. [reversing: 1 to you]",
+      "I can't be expected to reverse up that hill. [reversing: 1 to you]",
+    ]
+  })
+}
