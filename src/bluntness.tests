@@ -201,6 +201,41 @@ test "nor is anything doubtful" {
   expect taken_as_blunt(lines(frames)) == []
 }
 
+test "a pause doesn't make an order of a place, a list or an echo" {
+  pause = each(", ", " - ", "... ")
+  places = ["Back up the lane", "Back down the road", "Back up the hill", "Back down there"]
+  sights = [
+    "there's a gate", "there is a layby", "it's wider", "I passed a gate", "you'll find room",
+  ]
+  frames = [
+    "I can't turn|_|or stop.",
+    "I won't wait|_|or turn round.",
+    "Me|_!",
+    "_|in this mud!",
+    "_|with this load!",
+    "_|I can't.",
+    "_|you say.",
+    "_|eh.",
+  ]
+
+  directions = places.flat_map(place => sights.map(sight => "{place}|{sight}."))
+  said = lines(frames) + directions + ["My worst gear|reverse.", "Back out today|I see."]
+  expect taken_as_blunt(said.map(line => line.replace("|", pause))) == []
+}
+
+test "but a pause leaves an order an order" {
+  frames = [
+    "_, there's a gate behind you.",
+    "_, I can't wait.",
+    "I can't wait, _, or I'll be late.",
+    "I won't ask again, _, or else.",
+    "Excuse me, _!",
+    "_, in your own time.",
+  ]
+
+  expect not_heard_as(:demand, lines(frames) + ["Back up the lane, I'm late."]) == []
+}
+
 test "nor are the same words in another sense" {
   said: List<Text> = [
     "Reverse psychology works on sheep.",
