@@ -35,7 +35,8 @@ He goes by words and a few simple rules, so he won't always be right.
   reverses, quoting somebody else, or an offer with strings attached. Such a line is read for its
   topic like any other, and with none it's small talk, which costs nothing. So a demand in unusual
   words can go unheard. A bare "Reverse" or "Move" between commas is an order, unless he can tell
-  that you're quoting it or naming the gear.
+  that you're quoting it, naming the gear or a place ("Back up the lane, there's a gate"), listing
+  what you can't do, or scoffing ("Reverse, in this mud!").
 - **A favor** is called in only if you name it ("How's that ram?"), or speak of owing, lending, a
   debt, a favor or a good turn without denying it. He knows few other senses of a name, so "Mind the
   ditch" names the tow out of it.

@@ -179,11 +179,52 @@ pub fn is_demand(sentence: Sentence) -> Bool {
     previous = said.get(at - 1)
     if asks(clause) or asks_to_pass(clause) or (is_polite and asks_if(clause)) { return true }
     is_order = not is_echo and orders(clause, previous)
-    if is_order and not names_the_gear(clause, previous, said.get(at + 1)) { return true }
+    next = sentence.clauses.get(at + 1)
+    if is_order and not only_looks_like_one(clause, previous, next) { return true }
     if carries_on(clause, previous, "{asking}, {commands}", his_moves) { return true }
   }
 
   false
+}
+
+// The clauses on either side can show that a bare verb isn't an order.
+fn only_looks_like_one(clause: Clause, previous: read Clause?, next: read Clause?) -> Bool {
+  names_the_gear(clause, previous, next)
+    or names_a_place(clause, next)
+    or is_in_a_denied_list(previous, next)
+    or is_scoffed_at(previous, next)
+}
+
+// These keep it an order, as in "Reverse, that's final" and "Back up there, it's your turn".
+const urging = "an order, final, all, good chap, good man, good lad, good fellow, your turn"
+
+// "Back up the lane, there's a gate."
+fn names_a_place(clause: Clause, next: read Clause?) -> Bool {
+  sightings = """
+    theres, there is, there are, there was, its, it is, i saw, i passed, you passed, youll find
+    """
+  clause.starts_with("back up, back down")
+    and clause.ends_with("lane, road, hill, there")
+    and next is some(comment)
+    and comment.starts_with(sightings)
+    and not comment.has(urging)
+}
+
+// "I can't turn, reverse, or move", but not "I can't wait, reverse, or I'll be late".
+fn is_in_a_denied_list(previous: read Clause?, next: read Clause?) -> Bool {
+  previous?.has_denial() == true
+    and next is some(last)
+    and last.starts_with("or, nor")
+    and not last.has("else, i, ill, im, you, youll")
+}
+
+// "Me, reverse!" and "Reverse, in this mud!"
+fn is_scoffed_at(previous: read Clause?, next: read Clause?) -> Bool {
+  if previous is some(subject) and is_just(subject, "me") { return true }
+
+  next is some(retort)
+    and (retort.starts_with("in this, with this, with these, with my")
+      or is_just(retort, "i cant, i cannot, i wont, never, you say, i see, eh, my foot"))
 }
 
 // "Reverse" is a noun in "Forward, reverse, it's all one" and "Reverse, that's my weak point".
@@ -193,9 +234,9 @@ fn names_the_gear(clause: Clause, previous: read Clause?, next: read Clause?) ->
     return true
   }
 
-  next is some(comment)
-    and comment.starts_with("thats, that is")
-    and not comment.has("an order, final, all, a good")
+  if previous is some(noun) and noun.ends_with("gear") and not noun.has("in, into") { return true }
+
+  next is some(comment) and comment.starts_with("thats, that is") and not comment.has(urging)
 }
 
 fn verbs_for_him(clause: Clause) -> Str {

@@ -233,7 +233,13 @@ test "but a pause leaves an order an order" {
     "_, in your own time.",
   ]
 
-  expect not_heard_as(:demand, lines(frames) + ["Back up the lane, I'm late."]) == []
+  said: List<Text> = [
+    "Back up the lane, I'm late.",
+    "Back up the lane, there's a good chap.",
+    "Get it in gear, reverse.",
+  ]
+
+  expect not_heard_as(:demand, lines(frames) + said) == []
 }
 
 test "nor are the same words in another sense" {
