@@ -169,3 +169,17 @@ test "words that only look like an order don't end the meeting" with scenarios {
     ]
   })
 }
+
+test "an offer with strings attached doesn't give the lane away" with scenarios {
+  with_game(() => {
+    said = [
+      "I'll back up, but only for a fiver.",
+      "I'll back up, over my dead body.",
+      "I'll back up. If you pay me.",
+    ]
+
+    clumsy = "I'm no good at reversing."
+    again = "As has been mentioned: {clumsy}"
+    expect translations(1, said) == ["{clumsy} [reversing: 1 to you]", again, again]
+  })
+}
