@@ -242,6 +242,53 @@ test "but a pause leaves an order an order" {
   expect not_heard_as(:demand, lines(frames) + said) == []
 }
 
+// Puts the words before an offer and after it, with each kind of pause.
+fn around_an_offer(words: [Str]) -> List<Text> {
+  offer = each("I'll back up", "Let me give way", "After you")
+  frame = each("{offer}, _.", "{offer}, but _.", "{offer}. _.", "_, {offer}.")
+  words.map(part => frame.replace("_", part))
+}
+
+test "wherever the strings are put, it isn't an offer" {
+  strings = [
+    "if you pay me",
+    "unless it rains",
+    "for a price",
+    "only for £5",
+    "once you have",
+    "after you've moved",
+    "as soon as you do",
+    "so long as you pay",
+    "providing you pay",
+    "on one condition",
+    "in return for that dog",
+    "over my dead body",
+    "next year",
+    "tomorrow",
+    "pay me first",
+  ]
+
+  expect taken_as_blunt(around_an_offer(strings)) == []
+}
+
+test "wherever a courtesy is put, it's still an offer" {
+  courtesies = [
+    "if you like",
+    "when you're ready",
+    "for once",
+    "for you",
+    "for the lambs' sake",
+    "in a minute",
+    "in the circumstances",
+    "on second thoughts",
+    "just this once",
+    "it's only fair",
+    "you owe me",
+  ]
+
+  expect not_heard_as(:offer, around_an_offer(courtesies)) == []
+}
+
 test "nor are the same words in another sense" {
   said: List<Text> = [
     "Reverse psychology works on sheep.",
