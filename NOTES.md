@@ -26,6 +26,8 @@
 - Blunt words are a quotation if somebody else is named as saying them, before or after, or if
   they're in quotation marks with more around them than "I said". "I give up" in a question only
   gives up guessing.
+- An offer has strings if it comes with a condition, a price or a later date, in its own sentence or
+  as the whole of the next. "But you owe me" isn't one.
 - A line with no topic that he knows is small talk. It costs no time, and he makes no point in reply.
   `...` or `wait` is a silence, which does cost time. A blank line is ignored.
 - A hint is worth 1 to 3 points, and counts once in a meeting, whichever farmer drops it.

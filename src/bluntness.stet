@@ -67,6 +67,11 @@ const offering = """
 const willing = "happy to, im happy to, i am happy to, id be happy to, ill be happy to"
 const concessions = "after you, you first, you go first, i yield, i give up, i give in, you win"
 const conditions = "if, unless, when, provided, as long as, maybe, perhaps"
+const strings = """
+  if, unless, when, provided, providing, assuming, as long as, long as, as soon as, once, after you,
+  after youve, on condition, on one condition, on the condition, on the understanding, in return,
+  in exchange, for, pay me, next week, next month, next year, over my dead body, in your dreams
+  """
 
 // What can come before an opening without changing it.
 const asides = """
@@ -278,13 +283,40 @@ fn orders(clause: Clause, previous: read Clause?) -> Bool {
   not is_unfinished and not clause.follows_and and is_about_this_lane(clause, verbs)
 }
 
+// Strings can trail after the offer's own sentence, as in "I'll back up. For a price."
+pub fn has_offer(sentences: [Sentence]) -> Bool {
+  for at, sentence in sentences {
+    if not is_offer(sentence) { continue }
+    if sentences.get(at + 1) is some(next) and is_only_a_string(next) { continue }
+
+    return true
+  }
+
+  false
+}
+
+fn is_only_a_string(sentence: Sentence) -> Bool {
+  not sentence.is_question() and sentence.clauses is [only] and is_a_string(only)
+}
+
+// A clause that sets a condition, a price or a later date.
+fn is_a_string(clause: Clause) -> Bool {
+  words = clause.without("{courtesies}, {asides}, only")
+
+  // A price in figures leaves only its "for".
+  if is_just(words, "not, tomorrow, next time, one day, for") { return true }
+
+  words.starts_with(strings)
+    and not words.has("sake, for i, for im, for the last time, for all the good")
+    and not words.without("{small_words}, after you, you, once").is_empty()
+}
+
 pub fn is_offer(sentence: Sentence) -> Bool {
   said = unquoted(sentence)
   if not said.any(clause => clause.has("{my_moves}, {concessions}")) { return false }
 
   words = sentence.whole().without(courtesies)
-  is_put_off = said.any(clause => is_just(clause, "tomorrow, next time, one day"))
-  if is_put_off or words.has(conditions) { return false }
+  if said.any(is_a_string) or words.has(conditions) { return false }
 
   has_excuse = words.has("but")
   for at, clause in said {

@@ -277,6 +277,8 @@ test "wherever a courtesy is put, it's still an offer" {
     "when you're ready",
     "for once",
     "for you",
+    "for the last time",
+    "for I'm in no hurry",
     "for the lambs' sake",
     "in a minute",
     "in the circumstances",
@@ -340,6 +342,7 @@ test "set phrases are still plain" {
     "You go first.",
     "Fine, you win.",
     "I give up.",
+    "I'll back up. When is the wedding?",
     "I'll get out of your way.",
     "I'll stop here and let you past.",
     "I reverse.",

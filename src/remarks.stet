@@ -31,7 +31,7 @@ pub fn read(line: Str, lane: Lane, ledger: Ledger) -> Remark {
 
   own = bluntness.own_sentences(line)
   if own.any(bluntness.is_demand) { return :demand }
-  if own.any(bluntness.is_offer) { return :offer }
+  if bluntness.has_offer(own) { return :offer }
 
   said = clauses.sentences(line).flat_map(sentence => sentence.clauses)
   named_favor(said, ledger)
