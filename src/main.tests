@@ -183,3 +183,10 @@ test "an offer with strings attached doesn't give the lane away" with scenarios 
     expect translations(1, said) == ["{clumsy} [reversing: 1 to you]", again, again]
   })
 }
+
+test "owning up to a debt doesn't spend a favor that I'm owed" with scenarios {
+  with_game(() => {
+    line = each("I do owe you.", "I am indebted to you.", "You've done me a favor.")
+    expect translations(1, [line]) == ["I owe you for the loan of the baler. [debt: 2 to him]"]
+  })
+}
