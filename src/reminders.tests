@@ -36,6 +36,40 @@ test "speaking of a debt calls in a favor of whoever is owed" {
   expect called_in(frame.replace("_", words))?.by == by
 }
 
+// How one farmer is spoken of.
+table Person | side: Side | i: Str | am: Str  | have: Str | me: Str | my: Str {
+  speaker    | :player    | "I"    | "I'm"    | "I've"    | "me"    | "my"
+  listener   | :neighbor  | "you"  | "you're" | "you've"  | "you"   | "your"
+}
+
+test "a debt is read the same way round, whichever of us owes it" {
+  (debtor, lender) = each((Person.speaker, Person.listener), (Person.listener, Person.speaker))
+  adverb = each("", "certainly", "still", "once", "no doubt")
+  said = [
+    "{debtor.i} {adverb} owe {lender.me}.",
+    "{debtor.i} {adverb} do owe {lender.me} a favor.",
+    "{debtor.i} must {adverb} owe something.",
+    "{debtor.have} {adverb} owed {lender.me} for years.",
+    "{debtor.am} {adverb} indebted to {lender.me}.",
+    "{debtor.am} {adverb} in debt to {lender.me}.",
+    "{debtor.am} {adverb} in {lender.my} debt.",
+    "{debtor.i} should {adverb} return the favor.",
+    "{lender.am} {adverb} owed a favor.",
+    "{lender.i} {adverb} lent {debtor.me} something.",
+    "{lender.have} {adverb} lent {debtor.me} plenty.",
+    "{lender.i} {adverb} did {debtor.me} a good turn.",
+    "{lender.have} {adverb} done {debtor.me} a favor.",
+    "{lender.i} know {debtor.i} {adverb} owe {lender.me}.",
+    "{debtor.i} know {lender.i} {adverb} lent {debtor.me} it.",
+    "There's {adverb} {debtor.my} debt to {lender.me}.",
+  ]
+
+  expect said.filter(line => called_in(line)?.by != lender.side) == []
+}
+
+expect called_in(each("Thanks for the favor.", "We owe you.", "Owe you one."))?.by == :neighbor
+expect called_in(each("Do me a favor.", "Could you do me a favor?"))?.by == :player
+
 expect called_in("Don't you owe me a favor?")?.by == :player
 
 test "a debt that's denied calls in nothing" {
