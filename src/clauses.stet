@@ -151,3 +151,20 @@ pub fn Clause.owner(self, vocabulary: Str) -> Side? {
   lead = try @before(vocabulary)
   lead.text.words().filter_map(person).last() else @text.words().filter_map(person).first()
 }
+
+table doer(word: Str) -> Side? {
+  "i" or "im" or "ive" or "ill" or "id" or "we" => :player
+  "you" or "youre" or "youve" or "youll" or "youd" => :neighbor
+  else => none
+}
+
+const determiners = ["a", "an", "the", "that", "this", "some", "my", "your"]
+
+// Says who does what the matching phrase names: the last "I" or "you" before it, unless a thing
+// comes between them, as in "I think a favor is owed".
+pub fn Clause.subject(self, vocabulary: Str) -> Side? {
+  lead = try @before(vocabulary)
+  doer(
+    try lead.text.words().list().last_where(word => doer(word) is not none or determiners.has(word))
+  )
+}

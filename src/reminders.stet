@@ -69,15 +69,41 @@ pub fn creditor(said: [Clause]) -> Side? {
   // Beside a denial, it takes more than the bare word in "Favors? I owe you nothing."
   has_denial = about_debt.any(denies)
   clause = try about_debt.first_where(
-    clause => not denies(clause) and (not has_denial or clause.has("{owed}, {owing}"))
+    clause => not denies(clause) and (not has_denial or is_spelled_out(clause))
   )
-  if clause.has(owing) { :neighbor } else { :player }
+  who_is_owed(clause) else :player
 }
 
-const owed = "you owe, you still owe, you do owe, i lent, i did you, in my debt"
-const owing = """
-  i owe, i still owe, owing you, you did me, you lent, lend me, lending me, you helped, your debt .
-  """
+fn is_spelled_out(clause: Clause) -> Bool {
+  clause.subject("{owing}, {lending}, in my debt, in your debt") is not none
+}
+
+const owing = "owe, owes, owed, owing, indebted, debt, debts"
+const lending = "lent, lend, lends, lending, did me, done me, did you, done you, helped"
+
+// Returns none if the clause doesn't say, as in "One good turn deserves another".
+fn who_is_owed(clause: Clause) -> Side? {
+  if clause.has("in my debt") { return :player }
+  if clause.has("in your debt") { return :neighbor }
+  if clause.has("your debt, your debts") { return :player }
+  if clause.has("my debt, my debts") { return :neighbor }
+  if clause.after(owing) is some(rest) {
+    if rest.starts_with("me, to me, us") { return :player }
+    if rest.starts_with("you, to you") { return :neighbor }
+
+    subject = try clause.subject(owing)
+    is_passive = clause.has("owed") and clause.before(owing)?.has("im, am, youre, are") == true
+    return if is_passive { subject } else { subject.other() }
+  }
+
+  if clause.subject("return, returned, repay, repaid") is some(debtor) { return debtor.other() }
+  if clause.subject(lending) is some(lender) { return lender }
+  if clause.has("lent me, lend me, lending me, thanks for, thank you, grateful") {
+    :neighbor
+  } else {
+    none
+  }
+}
 
 // After a negative, these insist on a debt, as in "Don't forget" and "You never repaid it".
 const insisting = """

@@ -62,13 +62,26 @@ test "a debt is read the same way round, whichever of us owes it" {
     "{lender.i} know {debtor.i} {adverb} owe {lender.me}.",
     "{debtor.i} know {lender.i} {adverb} lent {debtor.me} it.",
     "There's {adverb} {debtor.my} debt to {lender.me}.",
+    "I {adverb} remember {debtor.my} debt.",
+    "{lender.i} {adverb} did {debtor.me} a favor, it wasn't a debt.",
   ]
 
   expect said.filter(line => called_in(line)?.by != lender.side) == []
 }
 
 expect called_in(each("Thanks for the favor.", "We owe you.", "Owe you one."))?.by == :neighbor
-expect called_in(each("Do me a favor.", "Could you do me a favor?"))?.by == :player
+
+test "if the line doesn't say who is owed, I am" {
+  line = each(
+    "Do me a favor.",
+    "Could you do me a favor?",
+    "I think a favor is owed.",
+    "I remember a debt.",
+    "I expect a favor in return.",
+    "I want that favor returned.",
+  )
+  expect called_in(line)?.by == :player
+}
 
 expect called_in("Don't you owe me a favor?")?.by == :player
 
