@@ -190,3 +190,17 @@ test "owning up to a debt doesn't spend a favor that I'm owed" with scenarios {
     expect translations(1, [line]) == ["I owe you for the loan of the baler. [debt: 2 to him]"]
   })
 }
+
+test "a line about something else doesn't spend a favor" with scenarios {
+  with_game(() => {
+    said = [
+      "After you.",
+      "",
+      "Mind the ditch.",
+      "My calves ache.",
+      "I reversed over a cat.",
+      "You owe me for the baler.",
+    ]
+    expect translations(3, said)[1..] == List.filled(4, copy "I am making a noise.")
+  })
+}
