@@ -181,3 +181,61 @@ test "and so does a reminder of it" {
   )
   expect called_in(line)?.deed == deed
 }
+
+test "what might happen in a ditch isn't the tow out of it" {
+  frame =
+    each("Mind _.", "Watch out for _.", "I'll end up in _.", "You'd be in _.", "I might hit _.")
+  expect spending([frame.replace("_", each("the ditch", "that ditch", "the ditches"))]) == []
+}
+
+test "a month, last time or a reversal of mine is no favor if it's about something else" {
+  recalling = each("Remember", "I can't forget", "What about", "Do you recall")
+  month = each("April", "July", "September", "December")
+  said: List<Text> = [
+    "{recalling} {month} showers?",
+    "{recalling} {month} market?",
+    "{recalling} last time it snowed?",
+    "I reversed over a cat last {month}.",
+    "I backed up my computer.",
+    "I gave way to temptation.",
+  ]
+
+  expect said.filter(line => called_in(line) is not none) == []
+}
+
+test "nor is a favor's word in another sense" {
+  said = [
+    "My calves ache.",
+    "I've cramp in my calf.",
+    "You should ditch that trailer.",
+    "I must get home to light the fire.",
+    "I could ram it.",
+  ]
+
+  expect spending(said) == []
+}
+
+test "a reversal is called in wherever and whenever I say it was" {
+  line = each(
+    "I backed up _ in the rain.",
+    "I backed up for you _.",
+    "I gave way to you _.",
+    "I reversed in this lane _.",
+    "You owe me for backing up _.",
+  )
+  (when, deed) = each(("in July", Deed.july_reversal), ("last time", Deed.april_reversal))
+  expect called_in(line.replace("_", when))?.deed == deed
+}
+
+expect called_in("You owe me for backing up.")?.deed == :april_reversal
+
+test "naming a favor that was never done doesn't spend another in its place" {
+  missing = each(Deed.all)
+  var ledger = Ledger.new()
+  for at, deed in Deed.all {
+    if deed != missing { ledger.record(Favor { deed, by: Side.all[at % 2] }) }
+  }
+
+  line = each("You owe me for _.", "I owe you for _.", "Remember _? That was a favor.")
+  expect remarks.read(line.replace("_", missing.title), samples.july, ledger) is not :favor(_)
+}
