@@ -38,7 +38,7 @@
 - Naming a favor calls it in, even one that the player owes or denies. It stays spent whoever backs
   up. A month alone doesn't name a reversal, but "Remember April?" or "I backed up last time" does.
 - Speaking of a debt calls in a favor of whoever the line says is owed, and the player's if it doesn't
-  say.
+  say. If it names a favor that was never done, it calls in none.
 - A spent favor, or a claim that he doesn't believe, costs the player a point.
 - He knows where the gates are, and whether he's busy (a tie) or not (slippers). He believes in the
   player's hurry until they plead it on the free day, and never after that meeting. But he never

@@ -38,8 +38,8 @@ He goes by words and a few simple rules, so he won't always be right.
   that you're quoting it, naming the gear or a place ("Back up the lane, there's a gate"), listing
   what you can't do, or scoffing ("Reverse, in this mud!").
 - **A favor** is called in only if you name it ("How's that ram?"), or speak of owing, lending, a
-  debt, a favor or a good turn without denying it. He knows few other senses of a name, so "Mind the
-  ditch" names the tow out of it.
+  debt, a favor or a good turn without denying it. He knows the commoner other senses of a name,
+  such as "Mind the ditch", but not all of them.
 - **The weather** is any weather word that he knows, in any ordinary form, or the name of a season.
 
 ## What's proved, and what's only tested

@@ -201,6 +201,8 @@ test "a line about something else doesn't spend a favor" with scenarios {
       "I reversed over a cat.",
       "You owe me for the baler.",
     ]
-    expect translations(3, said)[1..] == List.filled(4, copy "I am making a noise.")
+    noise = "I am making a noise."
+    expect translations(3, said)[1..]
+      == [noise, noise, "I'm no good at reversing. [reversing: 1 to you]", noise]
   })
 }

@@ -235,5 +235,9 @@ fn named_favor(said: [Clause], ledger: Ledger) -> Remark? {
 
 fn any_favor(said: [Clause], ledger: Ledger) -> Remark? {
   by = try reminders.creditor(said)
+
+  // The debt is for a favor that was never done, and no other will do in its place.
+  if Deed.all.any(deed => reminders.names(said, deed)) { return none }
+
   likeliest_favor(ledger, favor => favor.by == by)
 }

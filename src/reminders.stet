@@ -29,7 +29,8 @@ const debt_words = """
   lent, lend, lends, lending
   """
 const other_senses = """
-  ram you, ram your, ram me, ram into, by the fire, tow bar, tow hitch, in favor, in favour,
+  ram you, ram your, ram me, ram into, could ram, ill ram, should ditch, ill ditch, ditch your,
+  by the fire, light the fire, front of the fire, tow bar, tow hitch, in favor, in favour,
   in my favor, in my favour, in your favor, in your favour, owing to, for lent, in lent, of lent,
   lend a hand, lend me a hand, lend you a hand, lend me your ear, lend me your ears
   """
@@ -38,8 +39,24 @@ fn mentions(clause: Clause, vocabulary: Str) -> Bool {
   clause.has(vocabulary) and clause.without(other_senses).has(vocabulary)
 }
 
+const hazards = """
+  mind, watch, watch out for, careful of, beware, beware of, hit, end up in, be in, land in, go in,
+  go into, slide into, back into, reverse into
+  """
+
+// It's the ditch beside this lane, or the calf of a leg.
+fn is_another(clause: Clause, deed: Deed) -> Bool {
+  match deed {
+    :ditch => clause.without("a, the, that, this").before("ditch*")?.ends_with(hazards) == true
+    :calving =>
+      clause.has("my calf, my calves") and clause.has("ache*, aching, cramp*, hurt*, stiff")
+    else => false
+  }
+}
+
 pub fn names(said: [Clause], deed: Deed) -> Bool {
-  has_its_words = said.any(clause => mentions(clause, deed_words(deed)))
+  has_its_words =
+    said.any(clause => mentions(clause, deed_words(deed)) and not is_another(clause, deed))
   if deed is not (:april_reversal | :july_reversal | :september_reversal | :december_reversal) {
     return has_its_words
   }
@@ -51,15 +68,33 @@ pub fn names(said: [Clause], deed: Deed) -> Bool {
 const months = "april, july, september, december"
 const gave_way = """
   i backed up, i reversed, i gave way, i did back up, i did reverse, who backed up, who reversed,
-  me that backed up, me that reversed, backing up in
+  me that backed up, me that reversed, owe me for backing up, owe me for reversing
+  """
+
+// What can follow a reversal or its date, and leave it the one in this lane.
+const occasions = """
+  for you, to you, to let you, here, in this lane, in this very lane, before, the last time,
+  last time, we met, when i, when we, at all, didnt i, do you, dont you, in april, in july,
+  in september, in december, last april, last july, last september, last december, in the spring,
+  in the summer, in the autumn, that time, that day, once, twice, earlier, already, handsomely, nicely,
+  all the way, a long way, to the orchard, to the gate
   """
 
 fn recalls_reversal(clause: Clause) -> Bool {
-  if clause.has(gave_way) { return not clause.has("into, in this, in the, in a") }
+  if clause.after(gave_way) is some(rest) { return is_that_occasion(rest) }
+  if clause.after("backing up in")?.starts_with(months) == true { return true }
 
-  lead = clause.before("{months}, last time") else return false
+  date = "{months}, last time"
+  lead = clause.before(date) else return false
+  if lead.ends_with("for, in, from") { return mentions(clause, debt_words) }
+
   lead.ends_with("remember, recall, forget, forgotten, about")
-    or (lead.ends_with("for, in, from") and mentions(clause, debt_words))
+    and clause.after(date) is some(rest)
+    and is_that_occasion(rest)
+}
+
+fn is_that_occasion(rest: Clause) -> Bool {
+  rest.is_empty() or (rest.starts_with(occasions) and not rest.has("into"))
 }
 
 // Says who is owed, if the line speaks of a debt without denying it.

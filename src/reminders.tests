@@ -197,6 +197,7 @@ test "a month, last time or a reversal of mine is no favor if it's about somethi
     "{recalling} last time it snowed?",
     "I reversed over a cat last {month}.",
     "I backed up my computer.",
+    "I reversed here into a wall.",
     "I gave way to temptation.",
   ]
 
@@ -220,6 +221,7 @@ test "a reversal is called in wherever and whenever I say it was" {
     "I backed up _ in the rain.",
     "I backed up for you _.",
     "I gave way to you _.",
+    "I backed up all the way to the orchard _.",
     "I reversed in this lane _.",
     "You owe me for backing up _.",
   )
