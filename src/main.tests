@@ -206,3 +206,17 @@ test "a line about something else doesn't spend a favor" with scenarios {
       == [noise, noise, "I'm no good at reversing. [reversing: 1 to you]", noise]
   })
 }
+
+test "he doesn't hear the opposite of a line that has a negative in it" with scenarios {
+  with_game(() => {
+    (line, meant) = each(
+      ("Isn't it a lovely day?", "I'm enjoying this."),
+      ("It hasn't stopped raining.", "I have no cab."),
+      ("I'm not late.", "I have nothing better to do"),
+      ("No doubt you're busy.", "You have somewhere to be."),
+      ("Isn't it a long way to the orchard?", "My gate is too far back"),
+      ("I wouldn't find reversing easy.", "I'm no good at reversing."),
+    )
+    expect translations(1, [line])[0].starts_with(meant)
+  })
+}
