@@ -299,3 +299,67 @@ test "a word that only looks like weather isn't" {
 
   expect said.filter(line => heard(line) is :weather(_)) == []
 }
+
+// A statement, and its opposite.
+table Contrast | subject: Str      | verb: Str | rest: Str             | opposite: Str {
+  day          | "it"              | "is"      | "a lovely day"        | "an awful day"
+  bad_day      | "it"              | "was"     | "a rotten morning"    | "a nice morning"
+  sun          | "it"              | "is"      | "sunny"               | "a dull day"
+  dry          | "it"              | "has"     | "stopped raining"     | "been raining"
+  near         | "the chapel gate" | "is"      | "handy"               | "far"
+  far          | "it"              | "is"      | "far to my gate"      | "close to my gate"
+  busy         | "you"             | "are"     | "in a hurry"          | "in no hurry"
+  rushed       | "you"             | "were"    | "in a rush"           | "in no rush"
+  idle         | "you"             | "have"    | "got all day"         | "got to rush"
+  late         | "you"             | "are"     | "late"                | "in no hurry"
+  due          | "you"             | "have"    | "an appointment"      | "all day"
+  skilled      | "you"             | "would"   | "find reversing easy" | "find reversing hard"
+  geared       | "your clutch"     | "does"    | "work well"           | "seem broken"
+}
+
+test "a negative turns a statement around, and a question or a tag doesn't" {
+  row = each(Contrast.all)
+  (subject, verb, rest, opposite) = (row.subject, row.verb, row.rest, row.opposite)
+  meant = heard("{subject} {verb} {rest}.")
+  contrary = heard("{subject} {verb} {opposite}.")
+  expect meant != contrary
+
+  denying = ["{subject} {verb} not {rest}.", "{subject} {verb}n't {rest}."]
+  agreeing = [
+    "{verb}n't {subject} {rest}?",
+    "Well {verb}n't {subject} {rest}",
+    "{subject} {verb} {rest} {verb}n't it",
+    "No doubt {subject} {verb} {rest}.",
+    "I didn't know {subject} {verb} {rest}.",
+  ]
+
+  expect denying.filter(line => heard(line) != contrary) == []
+  expect agreeing.filter(line => heard(line) != meant) == []
+}
+
+test "a day that couldn't be bettered is praised, and one that couldn't be worse isn't" {
+  frame = each("Never seen a _ day.", "Couldn't ask for a _ morning.", "I can't recall a _ day.")
+  expect heard_in_fog(frame.replace("_", each("nicer", "lovelier", "sunnier"))) == :weather(:fine)
+  expect heard_in_fog(frame.replace("_", each("worse", "nastier"))) == :weather(:fog)
+}
+
+test "fine weather that's missed or only hoped for isn't praise of the day" {
+  line = each(
+    "No sun today.",
+    "Haven't seen the sun for weeks.",
+    "I hope there's no rain.",
+    "Hope it stays dry today.",
+  )
+  expect heard_in_fog(line) is :weather(kind) and kind is not :fine
+}
+
+test "dreading being late is still a hurry" {
+  line = each(
+    "I can't be late.",
+    "I'd better not be late.",
+    "I hope I'm not late.",
+    "The vet doesn't like waiting.",
+    "Haven't got all day.",
+  )
+  expect heard(line) == :hurry(:player)
+}
