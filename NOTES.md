@@ -33,6 +33,8 @@
 - A hint is worth 1 to 3 points, and counts once in a meeting, whichever farmer drops it.
 - The weather helps whoever it would trouble, and most when it's today's weather. Praising the day
   always says that the player has time to spare.
+- A negative turns around praise of the day, a distance, a hurry or a knack for reversing, but "Isn't
+  it?" doesn't. Bad weather is a threat even if it's denied.
 - An ordinary form of a weather word counts as that word. Naming a season, even winter, is a remark
   on today's weather, unless the same clause names some weather or praises the day.
 - Naming a favor calls it in, even one that the player owes or denies. It stays spent whoever backs

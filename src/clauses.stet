@@ -118,23 +118,50 @@ pub fn Clause.ends_with(self, vocabulary: Str) -> Bool {
   vocabulary.split(',').any(phrase => @text.ends_with("{pattern(phrase)}. "))
 }
 
-pub fn Clause.is_negative(self) -> Bool {
-  @has("no, not, never, hardly, cant, cannot, couldnt, wont, dont, isnt, arent, havent, aint")
-}
-
-// Any word that could deny what's being said, and not only one that turns an adjective around.
-const denials = [
-  "no", "not", "never", "hardly", "cant", "cannot", "couldnt", "wont", "dont", "isnt", "arent",
-  "havent", "aint", "wouldnt", "shouldnt", "shant", "mustnt", "neednt", "didnt", "doesnt", "wasnt",
-  "werent", "hasnt", "hadnt", "nor", "neither", "none", "nobody", "nobodys", "noone", "nothing",
-  "nothings", "nowt",
+const negated_verbs = [
+  "cant", "cannot", "couldnt", "wont", "wouldnt", "dont", "doesnt", "didnt", "isnt", "arent",
+  "aint", "wasnt", "werent", "havent", "hasnt", "hadnt", "shant", "shouldnt", "mustnt", "neednt",
 ]
 
-pub fn Clause.has_denial(self) -> Bool { @text.words().any(word => denials.has(word)) }
+// These leave what follows them standing.
+const not_negatives = """
+  no doubt, not half, didnt know, didnt realize, didnt realise, didnt expect, wasnt expecting,
+  cant believe, cant beat, cant complain, shouldnt wonder
+  """
+
+// Whether the clause turns a statement around. A question such as "Isn't it far?" doesn't.
+pub fn Clause.is_negative(self) -> Bool {
+  words = words_of(@without("well, {not_negatives}").text)
+  for at, word in words {
+    if word is "no" | "not" | "never" | "hardly" { return true }
+    if negated_verbs.has(word) and not is_asking(words, at) { return true }
+  }
+
+  false
+}
+
+// The verb comes before its subject, as in "Isn't the gate handy?" but not "Haven't the time".
+fn is_asking(words: [Str], at: Size) -> Bool {
+  next = words.get(at + 1) else return false
+  next is "i" | "you" | "it" | "we" | "they"
+    or (at == 0 and words[at] != "havent" and determiners.has(next))
+}
+
+// Whether a negative comes before the matching phrase.
+pub fn Clause.negates(self, vocabulary: Str) -> Bool { @before(vocabulary)?.is_negative() == true }
+
+// Any word that could deny what's being said, and not only one that turns an adjective around.
+fn is_denial(word: Str) -> Bool {
+  negated_verbs.has(word)
+    or word is "no" | "not" | "never" | "hardly" | "nor" | "neither" | "none" | "noone"
+    or word is "nobody" | "nobodys" | "nothing" | "nothings" | "nowt"
+}
+
+pub fn Clause.has_denial(self) -> Bool { @text.words().any(is_denial) }
 
 // Returns the words that follow each denial, as far as the next.
 pub fn Clause.denied(self) -> List<Clause> {
-  runs = words_of(@text).split_where(word => denials.has(word)).map(of_words)
+  runs = words_of(@text).split_where(is_denial).map(of_words)
   runs[1..]
 }
 

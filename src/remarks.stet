@@ -112,19 +112,45 @@ const not_weather = "these days, those days, springs to mind, spring to mind, sp
 
 fn weather(said: Clause, sky: Weather) -> Remark? {
   clause = said.without(not_weather)
-  if clause.has(no_rain) { return :weather(:fine) }
+  if clause.has(no_rain) {
+    return :weather(if is_lacking(clause, no_rain) { :rain } else { :fine })
+  }
+
   if Weather.all.first_where(kind => clause.has(weather_words(kind))) is some(kind) {
-    return :weather(kind)
+    return :weather(
+      if kind is :fine and is_lacking(clause, weather_words(:fine)) { sky } else { kind }
+    )
   }
 
   if clause.has(the_day) and (clause.has(praise) or clause.has(complaint)) {
-    return :weather(if clause.has(praise) != clause.is_negative() { :fine } else { sky })
+    is_praised = clause.has(praise) != is_lacking(clause, "{praise}, {complaint}")
+    return :weather(if is_praised { :fine } else { sky })
   }
 
   if clause.has(any_weather) { :weather(sky) } else { none }
 }
 
+const comparisons = """
+  lovelier, nicer, finer, grander, pleasanter, dryer, drier, sunnier, milder, balmier, worse,
+  nastier, filthier, fouler, grimmer, bleaker, duller
+  """
+
+// Whether the day isn't as the words have it. "Never seen a nicer day" says that it is.
+fn is_lacking(clause: Clause, words: Str) -> Bool {
+  if clause.has(comparisons) and clause.has("never, cant, cannot, couldnt, havent") { return false }
+
+  is_wished_for = not clause.has("{complaint}, you, youre")
+    and clause.before(words)?.has("hope, hoping, wish") == true
+  is_wished_for or clause.negates(words)
+}
+
 const gate_words = "gate*, orchard, chapel, passing place, layby, lay by, way back, yards"
+
+// These don't bring the gate any nearer, as in "I wouldn't fancy that long way back".
+const reluctance = """
+  cant go, cant reverse, cant back, wouldnt like, wouldnt fancy, wouldnt want, dont like, dont fancy,
+  dont want
+  """
 
 fn gate(clause: Clause) -> Remark? {
   if not clause.has(gate_words) { return none }
@@ -139,7 +165,11 @@ fn gate(clause: Clause) -> Remark? {
 
   :gate(
     side,
-    ease(clause, "near*, close*, handy, only, right behind", "far, long, mile*, fair way"),
+    ease(
+      clause.without(reluctance),
+      "near*, close*, handy, only, right behind",
+      "far, long, mile*, fair way",
+    ),
   )
 }
 
@@ -192,7 +222,11 @@ const engagement = """
   """
 
 fn time(clause: Clause) -> Remark? {
-  if clause.has("slippers") { return :leisure(:neighbor) }
+  if clause.has("slippers, dont you rush, dont you hurry") { return :leisure(:neighbor) }
+  if clause.has("rush you ., hurry you .") {
+    return :hurry(:player)  // "I don't want to rush you."
+  }
+
   if clause.has("your tie, nice tie, a tie, that tie, smart, going anywhere") {
     return :hurry(:neighbor)
   }
@@ -202,7 +236,17 @@ fn time(clause: Clause) -> Remark? {
     return if clause.has(haste) != clause.is_negative() { :hurry(side) } else { :leisure(side) }
   }
 
-  if clause.has(engagement) { :hurry(side) } else { none }
+  if not clause.has(engagement) { return none }
+
+  if denies_engagement(clause) { :leisure(side) } else { :hurry(side) }
+}
+
+// "I'm not late", but not "I mustn't be late" or "I hope I'm not late".
+fn denies_engagement(clause: Clause) -> Bool {
+  lead = clause.before("late, due, expected, appointment, meeting") else return false
+  lead.without("a, an, any, got, have, running").ends_with("no, not, arent, isnt, havent, dont")
+    and lead.is_negative()
+    and not clause.has("hope, yet")
 }
 
 const reversing_words = "revers*, backing, back up, backward*, mirror*, gear*, clutch"

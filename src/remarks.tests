@@ -363,3 +363,16 @@ test "dreading being late is still a hurry" {
   )
   expect heard(line) == :hurry(:player)
 }
+
+test "a negative that belongs to another verb turns nothing around" {
+  (line, remark) = each(
+    ("You can't beat a sunny day.", Remark.weather(:fine)),
+    ("I wasn't expecting such a lovely day.", Remark.weather(:fine)),
+    ("I hope you're enjoying the sunshine.", Remark.weather(:fine)),
+    ("I wouldn't fancy the long way to the orchard.", Remark.gate(:player, :hard)),
+    ("I can't go that far back to the orchard.", Remark.gate(:player, :hard)),
+    ("I wouldn't want to rush you.", Remark.hurry(:player)),
+    ("Don't you rush.", Remark.leisure(:neighbor)),
+  )
+  expect heard(line) == remark
+}
