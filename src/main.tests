@@ -220,3 +220,11 @@ test "he doesn't hear the opposite of a line that has a negative in it" with sce
     expect translations(1, [line])[0].starts_with(meant)
   })
 }
+
+test "he hears praise of the day, and not praise of something else today" with scenarios {
+  with_game(() => {
+    expect translations(1, ["Wonderful weather."])[0].starts_with("I'm enjoying this.")
+    expect translations(1, ["I'm in a terrible hurry today."])[0].starts_with("I have somewhere")
+    expect translations(1, ["Your lambs look fine today."])[0].starts_with("Your lambs won't wait.")
+  })
+}
