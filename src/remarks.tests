@@ -376,3 +376,29 @@ test "a negative that belongs to another verb turns nothing around" {
   )
   expect heard(line) == remark
 }
+
+test "saying that it's today doesn't change the topic" {
+  when = each("today", "this morning", "this afternoon", "this evening")
+  said = [
+    "Your ewes look fine",
+    "That's a grand load",
+    "Nice tie",
+    "I'm in an awful rush",
+    "My reversing is terrible",
+    "The chapel gate looks lovely",
+    "That hill is bad",
+  ]
+
+  expect said.filter(line => heard("{line} {when}.") != heard(line)) == []
+  expect heard_in_fog("{each("Lovely", "It's lovely on the hill")} {when}.") == :weather(:fine)
+}
+
+test "everyday praise of the weather is praise" {
+  words = """
+    good great wonderful splendid marvellous marvelous superb excellent fantastic delightful cracking
+    smashing
+    """
+  frame = each("_ weather.", "The weather's _.", "What _ weather we're having!")
+  expect words.words().filter(word => heard_in_fog(frame.replace("_", word)) != :weather(:fine))
+    == []
+}
