@@ -35,7 +35,7 @@ pub fn read(line: Str, lane: Lane, ledger: Ledger) -> Remark {
 
   said = clauses.sentences(line).flat_map(sentence => sentence.clauses)
   named_favor(said, ledger)
-    else first_in(said, clause => weather(clause, lane.sky))
+    else first_in(said, clause => weather(clause, lane))
     else first_in(said, gate)
     else first_in(said, hill_or_cab)
     else first_in(said, clause => load(clause, lane))
@@ -91,7 +91,9 @@ table weather_words(weather: Weather) -> Str {
 const no_rain = "not a cloud, no rain, no sign of rain, stopped raining, not going to rain"
 const praise = """
   lovely, lovelie*, nice, nicer, nicest, fine, finer, finest, grand, grander, grandest, beautiful,
-  glorious, pleasant, pleasante*, gorgeous, perfect, dry, dryer, drier, driest
+  glorious, pleasant, pleasante*, gorgeous, perfect, dry, dryer, drier, driest, great, wonderful,
+  splendid, marvellous, marvelous, superb, excellent, fantastic, delightful, cracking, smashing,
+  good weather, weathers good, weather is good
   """
 const the_day = """
   day, days, morning*, afternoon*, evening*, weather, weathers, out ., turned out, outside, today*,
@@ -108,10 +110,14 @@ const any_weather = """
   spring, springs, springtime, summer*, midsummer*, autumn*, this fall, last fall, the fall .,
   winter*, midwinter*
   """
-const not_weather = "these days, those days, springs to mind, spring to mind, spring on, springs on"
+const not_weather = """
+  these days, those days, springs to mind, spring to mind, spring on, springs on, great deal,
+  great pity, great shame, great big, get cracking
+  """
 
-fn weather(said: Clause, sky: Weather) -> Remark? {
+fn weather(said: Clause, lane: Lane) -> Remark? {
   clause = said.without(not_weather)
+  sky = lane.sky
   if clause.has(no_rain) {
     return :weather(if is_lacking(clause, no_rain) { :rain } else { :fine })
   }
@@ -122,12 +128,25 @@ fn weather(said: Clause, sky: Weather) -> Remark? {
     )
   }
 
-  if clause.has(the_day) and (clause.has(praise) or clause.has(complaint)) {
+  if clause.has("{praise}, {complaint}") and is_about_the_day(clause, lane) {
     is_praised = clause.has(praise) != is_lacking(clause, "{praise}, {complaint}")
     return :weather(if is_praised { :fine } else { sky })
   }
 
   if clause.has(any_weather) { :weather(sky) } else { none }
+}
+
+// In "Your ewes look fine today", the day only says when.
+fn is_about_the_day(clause: Clause, lane: Lane) -> Bool {
+  if not clause.has(the_day) { return false }
+
+  timeless = clause.without("today, this morning, this afternoon, this evening")
+  other_topic = gate(clause)
+    else hill_or_cab(clause)
+    else load(clause, lane)
+    else time(clause)
+    else reversing(clause)
+  timeless.has("{the_day}, its, it is") or other_topic is none
 }
 
 const comparisons = """

@@ -295,6 +295,8 @@ test "a word that only looks like weather isn't" {
     "Those slippers.",
     "Nothing springs to mind.",
     "I'm bad these days.",
+    "I've a great deal to do today.",
+    "I must get cracking today.",
   ]
 
   expect said.filter(line => heard(line) is :weather(_)) == []
