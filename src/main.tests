@@ -228,3 +228,15 @@ test "he hears praise of the day, and not praise of something else today" with s
     expect translations(1, ["Your lambs look fine today."])[0].starts_with("Your lambs won't wait.")
   })
 }
+
+test "he doesn't take a remark about one of us to be about the other" with scenarios {
+  with_game(() => {
+    (line, meant) = each(
+      ("I'm afraid that the vet is waiting.", "I have somewhere to be."),
+      ("That trailer of mine is heavy.", "I could reverse in a moment"),
+      ("That's a long way back to my gate.", "My gate is too far back"),
+      ("The chapel gate is nearer than the orchard.", "I hope you're fool enough"),
+    )
+    expect translations(1, [line])[0].starts_with(meant)
+  })
+}
