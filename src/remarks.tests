@@ -404,3 +404,49 @@ test "everyday praise of the weather is praise" {
   expect words.words().filter(word => heard_in_fog(frame.replace("_", word)) != :weather(:fine))
     == []
 }
+
+fn is_about(line: Str, side: Side) -> Bool {
+  heard(line) is :load(whom) | :gate(whom, _) | :hurry(whom) | :leisure(whom) | :reversing(whom, _)
+    and whom == side
+}
+
+test "a line that says whose it is means that farmer, whatever it points with" {
+  (side, my, mine, ive, me) = each(
+    (Side.player, "my", "mine", "I've", "me"),
+    (Side.neighbor, "your", "yours", "you've", "you"),
+  )
+  pointer = each("That", "This")
+  opener = each("", "I'm afraid that ", "You know ", "I see that ")
+  said = [
+    "{pointer} trailer of {mine} is heavy.",
+    "{pointer} gate of {mine} is handy.",
+    "{pointer} clutch of {mine} is broken.",
+    "{pointer} is a heavy load {ive} got.",
+    "{pointer} is a long way back to {my} gate.",
+    "{pointer} is a long way back for {me}.",
+    "{my} trailer is heavy.",
+    "{ive} got all day.",
+  ]
+
+  expect said.filter(line => not is_about(opener + line, side)) == []
+}
+
+test "an errand is mine unless I say that it's his" {
+  errand = each("vet is waiting", "bank shuts at three", "auction is at two", "dentist won't wait")
+  frames = [
+    "That _.",
+    "I hear that the _.",
+    "You know the _.",
+    "The _ you see.",
+    "It's just that the _.",
+  ]
+  expect frames.filter(frame => heard(frame.replace("_", errand)) != :hurry(:player)) == []
+  expect heard("Your {errand}.") == :hurry(:neighbor)
+}
+
+test "a comparison of the gates is about the first one named" {
+  mine = each("the orchard", "my gate", "the gate behind me")
+  his = each("the chapel", "your gate", "the gate behind you")
+  expect heard("{mine} is nearer than {his}.") == :gate(:player, :easy)
+  expect heard("{his} is nearer than {mine}.") == :gate(:neighbor, :easy)
+}
