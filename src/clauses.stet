@@ -173,10 +173,19 @@ table person(word: Str) -> Side? {
 }
 
 // Says whose thing the matching phrase is: the last person named before it, or else the first
-// after.
+// after. "This" and "that" give way to "of mine" or "you've got".
 pub fn Clause.owner(self, vocabulary: Str) -> Side? {
   lead = try @before(vocabulary)
-  lead.text.words().filter_map(person).last() else @text.words().filter_map(person).first()
+  word = lead.text.words().list().last_where(word => person(word) is not none)
+    else return @text.words().filter_map(person).first()
+
+  if word is "this" | "these" | "that" | "thats" | "those" {
+    thing = @before("than") else self
+    if thing.has("of mine, ive got ., i have .") { return :player }
+    if thing.has("of yours, youve got ., you have .") { return :neighbor }
+  }
+
+  person(word)
 }
 
 table doer(word: Str) -> Side? {

@@ -174,14 +174,7 @@ const reluctance = """
 fn gate(clause: Clause) -> Remark? {
   if not clause.has(gate_words) { return none }
 
-  side: Side = if clause.has("orchard, behind me") {
-    :player
-  } else if clause.has("chapel, behind you") {
-    :neighbor
-  } else {
-    clause.owner(gate_words) else :neighbor
-  }
-
+  side = gate_named_first(clause) else clause.owner(gate_words) else :neighbor
   :gate(
     side,
     ease(
@@ -190,6 +183,14 @@ fn gate(clause: Clause) -> Remark? {
       "far, long, mile*, fair way",
     ),
   )
+}
+
+const my_gate = "orchard, behind me, my gate, back for me"
+const his_gate = "chapel, behind you, your gate, back for you"
+
+fn gate_named_first(clause: Clause) -> Side? {
+  lead = clause.before(my_gate) else return if clause.has(his_gate) { :neighbor } else { none }
+  if lead.has(his_gate) { :neighbor } else { :player }
 }
 
 // Returns none if the clause has neither kind of word.
@@ -250,7 +251,10 @@ fn time(clause: Clause) -> Remark? {
     return :hurry(:neighbor)
   }
 
-  side = clause.owner("{haste}, {idleness}, {engagement}") else :player
+  // "That vet" doesn't point across the lane, as "that trailer" does.
+  side = clause.without("you know, you see, that, thats, those")
+      .owner("{haste}, {idleness}, {engagement}")
+    else :player
   if clause.has(haste) or clause.has(idleness) {
     return if clause.has(haste) != clause.is_negative() { :hurry(side) } else { :leisure(side) }
   }

@@ -426,6 +426,8 @@ test "a line that says whose it is means that farmer, whatever it points with" {
     "{pointer} is a long way back for {me}.",
     "{my} trailer is heavy.",
     "{ive} got all day.",
+    "{my} trailer is bigger than that one of mine or that one of yours.",
+    "That friend of mine says {my} reversing is good.",
   ]
 
   expect said.filter(line => not is_about(opener + line, side)) == []
