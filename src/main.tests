@@ -240,3 +240,14 @@ test "he doesn't take a remark about one of us to be about the other" with scena
     expect translations(1, [line])[0].starts_with(meant)
   })
 }
+
+test "a word that only starts like one he knows isn't taken for it" with scenarios {
+  with_game(() => {
+    said = ["I can hardly reverse.", "I'm due at the hotel.", "The heather's out."]
+    expect translations(1, said) == [
+      "I'm no good at reversing. [reversing: 1 to you]",
+      "I have somewhere to be. I'm in more of a hurry. [hurry: 2 to you]",
+      "I am making a noise.",
+    ]
+  })
+}
