@@ -215,7 +215,15 @@ const families = [
   "monsoon monsoons",
   "deluge deluges deluged",
   "bucketing bucketed",
-  "hot hotter hottest",
+  "hot hotter hottest hottish hotness",
+  "heat heats heated heating heatwave",
+  "nippy nippier nippiest nip nips nipping",
+  "chilly chillier chilliest chill chills chilled chilling chilliness",
+  "cool cools cooler coolest cooled cooling coolish coolness",
+  "gusty gustier gust gusts gusted gusting",
+  "foggy foggier foggiest fog fogs fogged fogbound",
+  "muddy muddier muddiest mud muddied muddiness",
+  "season seasons seasonal seasonable",
   "muggy muggier muggiest mugginess",
   "drought droughts",
   "baking baked",
@@ -231,7 +239,7 @@ const families = [
   "raw rawer rawest rawness",
   "blizzard blizzards",
   "windy windier windiest windiness",
-  "blowing blew blown",
+  "blowing blew blown blow blows blowy blowier",
   "hurricane hurricanes",
   "tornado tornadoes",
   "misty mistier mistiest misted misting mistiness",
@@ -267,7 +275,10 @@ test "and so does a form of praise or complaint about the day" {
 
 test "running a weather word into is changes nothing" {
   lists = Weather.all.map(kind => copy weather_words(kind)).join(",") + ",{any_weather},{the_day}"
-  nouns = "sun, sunshine, wind, mist, haze, ice, sky, air, dew, weather, day, morning, today"
+  nouns = """
+    sun, sunshine, wind, mist, haze, ice, sky, air, dew, weather, day, morning, today, heat, nip,
+    chill, cool, gust, blow, fog, mud, season
+    """
   known = lists.split(',').map(phrase => phrase.trim()).filter(phrase => phrase.ends_with("*"))
   frame = each("The _ out.", "The _ lovely.", "This _ awful.")
   for phrase in known + nouns.split(',').list() {
@@ -451,4 +462,38 @@ test "a comparison of the gates is about the first one named" {
   his = each("the chapel", "your gate", "the gate behind you")
   expect heard("{mine} is nearer than {his}.") == :gate(:player, :easy)
   expect heard("{his} is nearer than {mine}.") == :gate(:neighbor, :easy)
+}
+
+test "a word that only starts like one of his changes nothing" {
+  words = """
+    hotel hotpot heath heather heathen nipper muddle mudguard gusto fogey chilli blowout coolant
+    brisket bittern seasoned mistimed hardware nearly closed closet hurrah steeple gateau dogged
+    """
+  frame =
+    each("Well, _.", "The _, I'm late.", "My reversing _.", "The chapel _.", "Your trailer _.")
+  plain = heard(frame.replace("_", "parsnip"))
+  expect words.words().filter(word => heard(frame.replace("_", word)) != plain) == []
+}
+
+test "nor does nipping, unless it's in the air" {
+  expect heard("I need to nip {each("to", "into", "off to", "round to")} the bank.")
+    == :hurry(:player)
+  expect heard("Nippy little tractor you've got.") == :load(:neighbor)
+  expect heard(each("There's a nip in the air.", "It's nippy.")) == :weather(:cold)
+}
+
+test "any ordinary way to say that one of us reverses badly says so" {
+  (who, side) = each(("I", Side.player), ("You", Side.neighbor))
+  frames = [
+    "_ can hardly reverse.",
+    "_ reverse badly.",
+    "_ reverse terribly.",
+    "_ reverse awkwardly.",
+    "_ reverse worse every year.",
+    "_ find reversing harder.",
+    "_ find reversing trickier.",
+    "_ seem hopeless at reversing.",
+  ]
+
+  expect frames.filter(frame => heard(frame.replace("_", who)) != :reversing(side, :hard)) == []
 }
