@@ -63,24 +63,28 @@ table weather_words(weather: Weather) -> Str {
     chucking down, bucketing, bucketed, bucket down, buckets down
     """
   :heat => """
-    hot*, heat*, warm*, scorch*, swelter*, boiling, boiled, baking, baked, roasting, roasted, muggy,
-    muggie*, mugginess, humid*, drought*, this sun, this suns, the sun .
+    hot, hott*, hotness, heat, heats, heated, heating, heatwave*, warm*, scorch*, swelter*, boiling,
+    boiled, baking, baked, roasting, roasted, muggy, muggie*, mugginess, humid*, drought*, this sun,
+    this suns, the sun .
     """
   :cold => """
-    cold*, frost*, freez*, froze*, chill*, nip*, parky, parkie*, snow*, sleet*, blizzard*, ice, ices,
-    iced, icy, ici*, bitter*, brisk*, cool*, wintry, wintery, wintri*, raw, rawer, rawest, rawness,
-    bit fresh, bit fresher
+    cold*, frost*, freez*, froze*, chill, chills, chilled, chilling, chilly, chillie*, chilliness,
+    nip, nips, nipping, nippy, nippi*, parky, parkie*, snow*, sleet*, blizzard*, ice, ices, iced,
+    icy, ici*, bitter, bitterly, bitterer, bitterest, bitterness, brisk, brisker, briskest, briskly,
+    briskness, cool, cools, coole*, cooli*, coolness, wintry, wintery, wintri*, raw, rawer, rawest,
+    rawness, bit fresh, bit fresher
     """
   :wind => """
-    wind, winds, windy, windie*, windiness, windswept, gale*, gust*, breez*, blow*, blew, bluster*,
-    squall*, hurricane*, tornado*
+    wind, winds, windy, windie*, windiness, windswept, gale*, gust, gusts, gusted, gusty, gusti*,
+    breez*, blow, blows, blown, blowy, blowi*, blew, bluster*, squall*, hurricane*, tornado*
     """
   :fog  => """
-    fog*, mist, mists, misty, misted, misti*, murk*, haze, hazes, hazy, hazi*, gloom*, dark*,
-    visibilit*, pea soup*
+    fog, fogs, fogg*, fogbound, mist, mists, misty, misted, mistie*, mistily, mistin*, murk*, haze,
+    hazes, hazy, hazi*, gloom*, dark*, visibilit*, pea soup*
     """
   :mud  => """
-    mud*, puddle*, slippy, slippie*, slippery, slipperi*, boggy, boggi*, flood*, sodden, underfoot
+    mud, muds, muddy, muddi*, mudbath, puddle*, slippy, slippie*, slippery, slipperi*, boggy,
+    boggi*, flood*, sodden, underfoot
     """
   :fine => """
     sun, suns, sunn*, sunshin*, sunlight*, sunlit, blue sky*, blue skies, mild, milder, mildest,
@@ -105,14 +109,15 @@ const complaint = """
   """
 const any_weather = """
   weather*, sky, skys, skies, forecast*, barometer*, climate*, temperature*, degrees, one degree,
-  air, airs, dew, dews, dewy, thaw*, day for it, what a day, miserabl*, dreary, dreari*, grey, greye*,
-  greyish, greyness, gray, graye*, grayish, grayness, time of year, season*, unseason*, elements,
-  spring, springs, springtime, summer*, midsummer*, autumn*, this fall, last fall, the fall .,
-  winter*, midwinter*
+  air, airs, dew, dews, dewy, thaw*, day for it, what a day, miserabl*, dreary, dreari*, grey,
+  greye*, greyish, greyness, gray, graye*, grayish, grayness, time of year, season, seasons,
+  seasona*, unseason*, elements, spring, springs, springtime, summer*, midsummer*, autumn*,
+  this fall, last fall, the fall ., winter*, midwinter*
   """
 const not_weather = """
   these days, those days, springs to mind, spring to mind, spring on, springs on, great deal,
-  great pity, great shame, great big, get cracking
+  great pity, great shame, great big, get cracking, nip to, nip into, nip off, nip out, nip round,
+  nippy little
   """
 
 fn weather(said: Clause, lane: Lane) -> Remark? {
@@ -163,7 +168,14 @@ fn is_lacking(clause: Clause, words: Str) -> Bool {
   is_wished_for or clause.negates(words)
 }
 
-const gate_words = "gate*, orchard, chapel, passing place, layby, lay by, way back, yards"
+const gate_words = """
+  gate, gates, gateway*, gatepost*, orchard, chapel, passing place, layby, lay by, way back, yards
+  """
+
+const near_words =
+  "near, nearer, nearest, nearby, close, closer, closest, handy, only, right behind"
+
+const far_words = "far, long, mile*, fair way"
 
 // These don't bring the gate any nearer, as in "I wouldn't fancy that long way back".
 const reluctance = """
@@ -175,14 +187,7 @@ fn gate(clause: Clause) -> Remark? {
   if not clause.has(gate_words) { return none }
 
   side = gate_named_first(clause) else clause.owner(gate_words) else :neighbor
-  :gate(
-    side,
-    ease(
-      clause.without(reluctance),
-      "near*, close*, handy, only, right behind",
-      "far, long, mile*, fair way",
-    ),
-  )
+  :gate(side, ease(clause.without(reluctance), near_words, far_words))
 }
 
 const my_gate = "orchard, behind me, my gate, back for me"
@@ -201,8 +206,12 @@ fn ease(clause: Clause, if_easy: Str, if_hard: Str) -> Ease? {
   if is_hard != clause.is_negative() { :hard } else { :easy }
 }
 
+const hill_words = """
+  hill*, uphill, downhill, slope*, steep, steeper, steepest, steepish, steeply, steepness, gradient
+  """
+
 fn hill_or_cab(clause: Clause) -> Remark? {
-  if clause.has("hill*, uphill, downhill, slope*, steep*, gradient") { return :hill }
+  if clause.has(hill_words) { return :hill }
   if clause.has("cab, cabs, roof") { :cab } else { none }
 }
 
@@ -217,7 +226,7 @@ table load_words(load: Load) -> Str {
   :muck   => "muck*, manure, dung, spreader, smell*"
   :logs   => "log, logs, timber, firewood, wood, axle"
   :seed   => "seed*, sack*"
-  :dog    => "dog*, collie, empty"
+  :dog    => "dog, dogs, doggy, doggie, collie, empty"
 }
 
 const any_load = "load*, trailer*, tractor*, cargo, bales, haul*, carrying, heavy"
@@ -231,14 +240,14 @@ fn load(clause: Clause, lane: Lane) -> Remark? {
 }
 
 // "No hurry" and "I haven't got all day" turn these two around.
-const haste = "hurr*, rush*, busy, pressed, urgent*"
+const haste = "hurry*, hurrie*, rush*, busy, pressed, urgent*"
 const idleness = """
   all day, all afternoon, plenty of time, all the time, time to spare, got time, have time,
   your time, nowhere to, day off, can wait
   """
 const engagement = """
-  late, due, appointment, meeting, a lot on, lots to do, waiting, expected, the time, clock, oclock, getting on, somewhere to be,
-  places to be, vet, vets, bank, auction, bull, dentist, tooth
+  late, due, appointment, meeting, a lot on, lots to do, waiting, expected, the time, clock, oclock,
+  getting on, somewhere to be, places to be, vet, vets, bank, auction, bull, dentist, tooth
   """
 
 fn time(clause: Clause) -> Remark? {
@@ -274,7 +283,10 @@ fn denies_engagement(clause: Clause) -> Bool {
 
 const reversing_words = "revers*, backing, back up, backward*, mirror*, gear*, clutch"
 const easy_words = "easy, easier, easily, good, better, well, beautifully, dab hand, expert"
-const hard_words = "hard*, tricky, difficult, awkward, bad, terrible, impossible, broken"
+const hard_words = """
+  hard, harder, hardest, tricky, trickie*, difficult, awkward*, bad, badly, worse, worst, terribl*,
+  impossible, broken, hopeless, useless
+  """
 
 fn reversing(clause: Clause) -> Remark? {
   if bluntness.is_disclaimer(clause) { return :reversing(:neighbor, :easy) }
