@@ -147,12 +147,13 @@ fn without_quotations(line: Str) -> Text {
 
 const reported = """
   says, said, told me, tells me, asked me, asks me, shouted, shouts, yelled, yells, cried, cries,
-  bellowed, roared, muttered, replied, wrote, reads, called it, calls it, puts it
+  bellowed, roared, muttered, replied, wrote, reads, called it, calls it, puts it,
+  said to me, says to me
   """
 const reporting = "{reported}, say, tell me, call it, put it, motto"
 
 // These leave the words mine, as in "Like I said", "Whatever the vet says" and "Enough said".
-const nobody_else = "i, im, ive, id, you, what, whatever, enough, be said"
+const nobody_else = "i, im, ive, id, you, matter what, care what, whatever, enough, be said"
 
 fn names_a_speaker(clause: Clause) -> Bool {
   if not clause.has(reporting) or clause.has(nobody_else) { return false }

@@ -97,7 +97,13 @@ test "nor are they if the speaker is named afterward" {
 test "a quotation is anybody's, however they said it and whichever comes first" {
   speaker = each("Metcalfe", "old Mrs Dent", "our Jack", "your brother", "somebody")
   verb = each("said", "shouted", "yells", "told me", "asked me", "wrote")
-  frames = ["_, {speaker} {verb}.", "{speaker} {verb}, _.", "'_,' {verb} {speaker}."]
+  frames = [
+    "_, that's what {speaker} {verb}.",
+    "_, {speaker} said to me.",
+    "_, {speaker} {verb}.",
+    "{speaker} {verb}, _.",
+    "'_,' {verb} {speaker}.",
+  ]
   blunt = ["Back up", "You must reverse", "I'll give way", "After you"]
   said = frames.flat_map(frame => blunt.map(words => frame.replace("_", words)))
   expect taken_as_blunt(said) == []
@@ -111,8 +117,14 @@ test "a quotation in quotation marks needs no words that he knows around it" {
 }
 
 test "a quotation of my own is still blunt" {
-  frame =
-    each(`"_"`, `"_," I said.`, `I said, "_!"`, `Never mind "lovely day". _!`, `6" of mud. _.`)
+  frame = each(
+    `"_"`,
+    `"_," I said.`,
+    `I said, "_!"`,
+    `Never mind "lovely day". _!`,
+    `"_.`,
+    `6" of mud. _.`,
+  )
   expect not_heard_as(:demand, lines([frame])) == []
   expect not_heard_as(:offer, lines([frame.replace("_", "I'll _")])) == []
 }
@@ -123,6 +135,7 @@ test "but they are if the words are still my own" {
     ", like I said.",
     ", the way I said.",
     ", whatever the vet says.",
+    ", no matter what the vet says.",
     ", the vet said two o'clock.",
     ", enough said.",
     ", it has to be said.",
