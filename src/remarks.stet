@@ -284,8 +284,8 @@ fn denies_engagement(clause: Clause) -> Bool {
 const reversing_words = "revers*, backing, back up, backward*, mirror*, gear*, clutch"
 const easy_words = "easy, easier, easily, good, better, well, beautifully, dab hand, expert"
 const hard_words = """
-  hard, harder, hardest, tricky, trickie*, difficult, awkward*, bad, badly, worse, worst, terribl*,
-  impossible, broken, hopeless, useless
+  hard, harder, hardest, tricky, trickie*, difficult, awkward*, bad, badly, worse, worst, terrible,
+  terribly ., impossible, broken, hopeless, useless
   """
 
 fn reversing(clause: Clause) -> Remark? {

@@ -496,4 +496,5 @@ test "any ordinary way to say that one of us reverses badly says so" {
   ]
 
   expect frames.filter(frame => heard(frame.replace("_", who)) != :reversing(side, :hard)) == []
+  expect heard("{who} seem terribly good at reversing.") == :reversing(side, :easy)
 }

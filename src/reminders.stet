@@ -76,8 +76,8 @@ const occasions = """
   for you, to you, to let you, here, in this lane, in this very lane, before, the last time,
   last time, we met, when i, when we, at all, didnt i, do you, dont you, in april, in july,
   in september, in december, last april, last july, last september, last december, in the spring,
-  in the summer, in the autumn, that time, that day, once, twice, earlier, already, handsomely, nicely,
-  all the way, a long way, to the orchard, to the gate
+  in the summer, in the autumn, that time, that day, once, twice, earlier, already, handsomely,
+  nicely, all the way, a long way, to the orchard, to the gate
   """
 
 fn recalls_reversal(clause: Clause) -> Bool {
@@ -127,7 +127,9 @@ fn who_is_owed(clause: Clause) -> Side? {
     if rest.starts_with("you, to you") { return :neighbor }
 
     subject = try clause.subject(owing)
-    is_passive = clause.has("owed") and clause.before(owing)?.has("im, am, youre, are") == true
+    is_passive = clause.before("owed") is some(lead)
+      and lead.has("im, am, youre, are")
+      and not lead.ends_with("i, you, ive, youve")
     return if is_passive { subject } else { subject.other() }
   }
 

@@ -55,6 +55,7 @@ test "a debt is read the same way round, whichever of us owes it" {
     "{debtor.am} {adverb} in {lender.my} debt.",
     "{debtor.i} should {adverb} return the favor.",
     "{lender.am} {adverb} owed a favor.",
+    "I'm {adverb} sure {debtor.i} owed a favor.",
     "{lender.i} {adverb} lent {debtor.me} something.",
     "{lender.have} {adverb} lent {debtor.me} plenty.",
     "{lender.i} {adverb} did {debtor.me} a good turn.",
