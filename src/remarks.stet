@@ -303,6 +303,8 @@ fn reversing(clause: Clause) -> Remark? {
 
 // Where the words fit several favors, they're taken to mean one that hasn't been spent.
 fn likeliest_favor(ledger: Ledger, fits: fn(Favor) -> Bool) -> Remark? {
+  claim if result is some(:favor(favor)) { ledger.doers.get(favor.deed) == favor.by }
+
   found = Deed.all.filter_map(deed => ledger.find(deed)).filter(fits)
   favor = found.first_where(favor => ledger.is_open(favor)) else found.first()
   :favor(try favor)
