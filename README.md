@@ -51,7 +51,7 @@ or a translation, is only tested.
 |-|-|
 | No line of Thwaite's has the meaning of an outright demand, and each is one of the wordings of its own meaning. | That no wording is a request. Every sentence has to be a plain statement with no word of wanting or moving, or be on a list that somebody has read. |
 | His hints and favors never help you, and he's never given one to put into words that would. | That each wording fits its translation. [The phrasebook](src/golden/phrasebook.txt) has every pair, and a change to either fails until it's copied there. |
-| His hints are true of the lane, and a false one of yours never counts for you. How well you reverse is only opinion, he takes your hurry on trust until he's wary, and weather can be a threat without being today's. | That the lane you're shown is that lane, and which hint or favor he picks. |
+| His hints are true of the lane, and a false one of yours never counts for you. What he reads into your talk of the weather, a load, the hill or a cab is true of the lane too. How well you reverse is only opinion, he takes your hurry on trust until he's wary, and weather can be a threat without being today's. | That the lane you're shown is that lane, and which hint or favor he picks. |
 | Your line keeps the meaning that he gave it then, and no line is revised later. The hint he hears is about the farmer and the topic of your remark. | Finding that farmer and topic in your words. That every line is reprinted above its translation, and that each translation names the right farmer, reason, load and favor. All of those are tried. |
 | His reckoning is exactly the sum of the lines' meanings. A hint is worth 1 to 3 points to the farmer that it helps, and counts once in a meeting. A fib or a spent favor costs you 1. | Which hints are excuses, and that the printed scores add up. Only some hints' and favors' exact worth is tested. |
 | No favor is called in twice, by either farmer, in a whole run of the game. One is spent just when a line has called it in, and your line calls one in only if it's heard as a remark about that favor. | That a line is heard so only if it brings a favor up. |

@@ -76,6 +76,12 @@ pub fn Mind.interpret(self, remark: Remark, ledger: Ledger) -> Meaning {
       and if hint.reason is :busy { @is_wary } else { not hints.is_true_of(hint, @lane) }
   }
 
+  // Where the remark leaves him to see how things stand, he never makes something up, even for
+  // his own side.
+  claim if remark is :weather(_) | :hill | :cab | :load(_) | :gate(_, none) {
+    result is :hints(hint) | :repeats(hint) and hints.is_true_of(hint, @lane)
+  }
+
   // Only a remark about a favor calls one in, and it's that one.
   claim if result is :calls_in(favor) { remark == :favor(favor) and ledger.is_open(favor) }
   claim if result is :harps_on(favor) { remark == :favor(favor) and not ledger.is_open(favor) }
@@ -86,6 +92,7 @@ pub fn Mind.interpret(self, remark: Remark, ledger: Ledger) -> Meaning {
   claim (result is :demands) == (remark is :demand)
   claim (result is :offers) == (remark is :offer)
   claim (result is :nothing) == (remark is :small_talk)
+  claim (result is :waits) == (remark is :silence)
 
   match remark {
     :weather(weather) => @believe(hints.of_weather(@lane, weather))
