@@ -1,6 +1,18 @@
 # Notes
 
 ## Open questions
+- Should the player get a chance to take a line back? Lists of words can't keep rules 7 and 8 for
+  all of English, and a misheard line can't be undone. "Reverse! Me? Never." is still a demand,
+  "I'll shift the load" and "You win?" are offers, and "The vet is due for my calves" spends the
+  calving. He could ask "What was that?" before such a line counts. Today it counts at once.
+- Should talk of any debt call in an old favor? Today "You owe me for the beer" spends one of the
+  player's, and "I owe my brother a fiver" or "Can you lend me a rope?" hands him one of his. They
+  could be small talk.
+- Should commands forgive punctuation? Today "Favors?" is a remark that spends a favor, "Quit." is
+  small talk, and only lower-case `wait` is a silence.
+- Should he go by what's said of a load, and whose gate is meant if the line doesn't say? Today
+  naming a load only draws his eye to it, so "Your lambs can wait" helps him. The gate is his, even
+  in "It's a long way back".
 - Is "You're in my way" or "I need to get past" a demand? Neither is an order or a question, or says
   that he must move or that I want him to, so here they aren't. "Can I get past?" is.
 
@@ -35,12 +47,14 @@
   always says that the player has time to spare.
 - A negative turns around praise of the day, a distance, a hurry or a knack for reversing, but "Isn't
   it?" doesn't. Bad weather is a threat even if it's denied.
+- Praise or blame of something else isn't about the weather just because it ends in "today". A line
+  that compares the gates is about the first one named.
 - An ordinary form of a weather word counts as that word. Naming a season, even winter, is a remark
   on today's weather, unless the same clause names some weather or praises the day.
 - Naming a favor calls it in, even one that the player owes or denies. It stays spent whoever backs
   up. A month alone doesn't name a reversal, but "Remember April?" or "I backed up last time" does.
-- Speaking of a debt calls in a favor of whoever the line says is owed, and the player's if it doesn't
-  say. If it names a favor that was never done, it calls in none.
+- Speaking of a debt calls in a favor of whoever the line says is owed, and the player's if it
+  doesn't say. If it names a favor that was never done, it calls in none.
 - A spent favor, or a claim that he doesn't believe, costs the player a point.
 - He knows where the gates are, and whether he's busy (a tie) or not (slippers). He believes in the
   player's hurry until they plead it on the free day, and never after that meeting. But he never

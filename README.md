@@ -25,7 +25,8 @@ Look at both tractors before you speak, since a careless remark makes his case f
 
 ## How he reads you
 
-He goes by words and a few simple rules, so he won't always be right.
+He goes by words and a few simple rules, so he won't always be right. A misheard line counts, even
+if it ends the meeting or spends a favor. NOTES.md has some that he's known to mishear.
 
 - **A demand** is only an order ("Back up"), a question that asks him to move ("Won't you
   reverse?"), or saying that you want him to or that he must.
