@@ -251,3 +251,16 @@ test "a word that only starts like one he knows isn't taken for it" with scenari
     ]
   })
 }
+
+test "a command with capitals or punctuation is still the command" with scenarios {
+  with_game(() => {
+    said = ["Favors?", "LOOK.", "Help?!", "Any favors?", "Favours...", "Quit.", "Looks like rain."]
+    expect translations(1, said) == ["You owe me for the loan of the ram. [debt: 2 to you]"]
+    expect play("After you.\nQuit!\nLooks like rain.\n").ends_with("or type quit.\n\n")
+
+    crack = "I'm hoping that you'll crack."
+    no_cab = "I have no cab. I need to get home first. [hurry: 2 to you]"
+    expect translations(1, ["Wait a minute.", "Look, rain.", "WAIT", "Wait…"])
+      == ["I am making a noise.", no_cab, crack, crack]
+  })
+}
