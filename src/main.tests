@@ -264,3 +264,64 @@ test "a command with capitals or punctuation is still the command" with scenario
       == ["I am making a noise.", no_cab, crack, crack]
   })
 }
+
+type Keyword = look | favors | favours | help | quit | wait
+
+table Mark | typed: Str {
+  stop     | "."
+  query    | "?"
+  shout    | "!"
+  dots     | "…"
+  space    | " "
+}
+
+// Each bit of `capitals` says whether a letter is one.
+fn dressed(word: Keyword, capitals: u8, marks: [Mark]) -> Text {
+  var line = ""
+  for at, letter in word.name.bytes {
+    line.push_char(Char(if ((capitals >> at) & 1) == 1 { letter - 32 } else { letter }))
+  }
+
+  line + marks.map(mark => mark.typed).join("")
+}
+
+// The line comes at the start, in mid-argument, between meetings and in the next one.
+fn game_around(line: Str) -> Text {
+  play("{line}\nLooks like rain.\n{line}\nAfter you.\n{line}\n{line}\nYou owe me.\n")
+}
+
+test "however a one-word line is dressed, only the reprint of a silence shows it" (
+  word: Keyword,
+  capitals: u8,
+  marks: List<Mark>,
+) with scenarios {
+  with_game(() => {
+    line = dressed(word, capitals, marks)
+    plain = game_around(word.name).replace("\"wait\"", "\"{line.trim()}\"")
+    expect game_around(line).words().list() == plain.words().list()  // A long line wraps.
+  })
+}
+
+fn reprint(output: Str) -> Str {
+  output.cut_text("--- What was meant").1 else panic("no reprint")
+}
+
+test "asking for the list, the scene or the help costs no favor, point or time" with scenarios {
+  with_game(() => {
+    asking = ["look", "favors", "favours", "help"]
+      .flat_map(word => ["{word}", "{word}?", "{word.upper_ascii()}!…", "{word} ..."])
+      .join("\n")
+    said = ["Looks like rain.", "I mustn't be late.", "You owe me.", "You owe me."]
+    expect reprint(play(said.map(line => "{asking}\n{line}\n").join("")))
+      == reprint(play(said.join("\n")))
+  })
+}
+
+test "a line with more words than a command is a remark" with scenarios {
+  with_game(() => {
+    frame = each("_, Thwaite.", "Oh, _!", "_? _?", "_ 2", "..._")
+    line = frame.replace("_", each(Keyword.all).name)
+    expect reprint(play(line)).contains("You: \"{line}\"")
+    expect not reprint(play(line)).contains("you'll crack")
+  })
+}
