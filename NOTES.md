@@ -8,8 +8,6 @@
 - Should talk of any debt call in an old favor? Today "You owe me for the beer" spends one of the
   player's, and "I owe my brother a fiver" or "Can you lend me a rope?" hands him one of his. They
   could be small talk.
-- Should commands forgive punctuation? Today "Favors?" is a remark that spends a favor, "Quit." is
-  small talk, and only lower-case `wait` is a silence.
 - Should he go by what's said of a load, and whose gate is meant if the line doesn't say? Today
   naming a load only draws his eye to it, so "Your lambs can wait" helps him. The gate is his, even
   in "It's a long way back".
@@ -28,6 +26,7 @@
 7. I'm taken to have asked or offered only if I plainly did.
 8. No line of mine calls in a favor without bringing one up.
 9. His hints are true of the lane, and neither they nor the favors that he calls in ever help me.
+10. Asking for the list, the scene or the help never spends a favor, scores a point or takes time.
 
 ## Other rules
 - Nothing is saved between runs, and the player can leave after any of the year's meetings.
@@ -41,7 +40,11 @@
 - An offer has strings if it comes with a condition, a price or a later date, in its own sentence or
   as the whole of the next. "But you owe me" isn't one.
 - A line with no topic that he knows is small talk. It costs no time, and he makes no point in reply.
-  `...` or `wait` is a silence, which does cost time. A blank line is ignored.
+  `...` or `wait` is a silence, which does cost time and is reprinted as typed. A blank line is
+  ignored.
+- A line that's only `look`, `favors`, `favours`, `help`, `quit` or `wait` is that command or a
+  silence, whatever its capitals and whatever run of `.`, `?`, `!`, `…` and spaces ends it. A lone
+  `?` is `help`.
 - A hint is worth 1 to 3 points, and counts once in a meeting, whichever farmer drops it.
 - The weather helps whoever it would trouble, and most when it's today's weather. Praising the day
   always says that the player has time to spare.

@@ -20,7 +20,8 @@ grudges and fibs carry over.
     tmp/main             # a new year
     tmp/main --seed 1    # the same year every time, and the one quoted above
 
-Type one remark to a line, in plain English. `look`, `favors`, `help` and `quit` are commands.
+Type one remark to a line, in plain English. `look`, `favors`, `help` and `quit` are commands,
+and so are "Favors?" and "QUIT!", but a line with more words, such as "Any favors?", is a remark.
 Look at both tractors before you speak, since a careless remark makes his case for him.
 
 ## How he reads you
@@ -61,6 +62,7 @@ or a translation, is only tested.
 | Somebody backs up by your eighth remark, not counting small talk. Unless you offered or asked outright, it's never the one who was ahead in his reckoning. | That you're taken to have offered or asked only if you plainly did, and that careful play usually wins. |
 | You back up if you're still 5 behind after any remark but small talk, and otherwise only if you offered, asked, or ran out of time without being ahead. He never sits on while 5 behind. With time left, he doesn't give way to a lead of 5 or less while he has a hint to drop. | Whether he gives way to a greater lead, or has an answer that saves him. |
 | A demand loses the meeting, and starts you 2 behind in each later one. He's wary just when he has believed in your hurry on a day when you had no errand. | That a year has four meetings and one free day, and what you're told of the outcome. |
+| A line that's recognized as asking for the list, the scene or the help is never said to him, so it spends no favor, scores no point and takes no time. | Recognizing it, whatever its capitals and closing marks. |
 
 The proofs don't rule out a crash. A few things are checked as the game runs, and would stop it: the
 two gates are at different distances, nobody speaks once a meeting has ended, a meeting is settled
@@ -71,4 +73,5 @@ only when it has ended, and no deed is done twice.
 A line goes through `remarks` (its topic), `mind` (what it implies), `tactics` (what he'll mean in
 return) and `voice` (how he puts it). `meeting` keeps the transcript that `translation` reprints,
 `year` holds the ledger and joins the meetings up, and `session` does all the reading and printing.
-`remarks` leaves demands and offers to `bluntness`, and favors to `reminders`.
+`remarks` leaves demands and offers to `bluntness`, and favors to `reminders`. `commands` spots the
+lines that aren't meant for Thwaite.

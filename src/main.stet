@@ -1,6 +1,7 @@
 // The game's command line.
 import cli
 import io
+import ./commands
 import ./favors
 import ./meeting
 import ./session
@@ -11,6 +12,10 @@ import ./year
 claim before year.Year.new(_) { not year.Year.new called }
 claim never uses meeting.Meeting.exchange except [year.Year.exchange]
 claim never uses favors.Ledger.call_in except [year.Year.exchange]
+
+// Asking for the list, the scene or the help is never a line of the conversation, so it spends no
+// favor, scores no point and takes no time.
+claim before year.Year.exchange(_, words, _) { commands.request(words) is none }
 
 // Negotiate a narrow lane with a farmer who says everything indirectly.
 data Options {

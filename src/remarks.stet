@@ -1,6 +1,7 @@
 // Finds what a typed line is about. What it implies is for the neighbor to work out.
 import ./bluntness
 import ./clauses { Clause }
+import ./commands
 import ./favors { Deed, Favor, Ledger }
 import ./lane { Lane, Load, Side, Weather }
 import ./reminders
@@ -27,7 +28,7 @@ pub fn read(line: Str, lane: Lane, ledger: Ledger) -> Remark {
   // He never hears a favor that wasn't done, or takes one farmer's for the other's.
   claim if result is :favor(favor) { ledger.doers.get(favor.deed) == favor.by }
 
-  if line is "..." | "…" | "wait" { return :silence }
+  if line is "..." | "…" or commands.bare(line) == "wait" { return :silence }
 
   own = bluntness.own_sentences(line)
   if own.any(bluntness.is_demand) { return :demand }

@@ -3,6 +3,7 @@ import io
 import printf
 import unicode
 import ./aftermath
+import ./commands
 import ./narration
 import ./page
 import ./remarks
@@ -55,7 +56,7 @@ fn next_line(edit input: io.Reader) -> Text? {
   bytes = try input.read_line()
   typed = printf.replace_control_chars(bytes.utf8_lossy().replace("\t", " "))
   line = unicode.trim(typed)
-  if line.equals_no_case_ascii("quit") { none } else { line }
+  if commands.is_quit(line) { none } else { line }
 }
 
 // Plays until somebody backs up or the player leaves, and then reprints the conversation.
@@ -71,12 +72,12 @@ fn play_meeting(edit year: Year, edit input: io.Reader) {
       break
     }
 
-    match line.lower_ascii() {
-      "" => {}
-      "help" | "?" => show(help)
-      "look" => show(scenery.describe(lane))
-      "favors" | "favours" => show(scenery.debts(year.ledger))
-      else => {
+    match commands.request(line) {
+      some(:help) => show(help)
+      some(:look) => show(scenery.describe(lane))
+      some(:favors) => show(scenery.debts(year.ledger))
+      none if line.is_empty() => {}
+      none => {
         year.exchange(line, remarks.read(line, lane, year.ledger))
         show("\n{narration.exchange(year.meeting)}")
       }
