@@ -325,3 +325,15 @@ test "a line with more words than a command is a remark" with scenarios {
     expect not reprint(play(line)).contains("you'll crack")
   })
 }
+
+test "a long way back is my own, unless I point at his" with scenarios {
+  with_game(() => {
+    said = ["It's a long way back.", "The gate is close.", "That's a long way back."]
+    [far, near, pointed] = translations(1, said) else panic("not three lines")
+    expect far == "My gate is too far back to reverse to. [reversing: 1 to you]"
+    expect near.starts_with(
+      "I hope you're fool enough to believe this: There's a gate right behind"
+    )
+    expect pointed == "Your gate is too far back to reverse to. [reversing: 1 to him]"
+  })
+}
