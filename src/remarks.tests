@@ -1,3 +1,6 @@
+import ./hints
+import ./lane { Tractor }
+import ./mind { Mind }
 import ./samples
 
 fn heard(line: Str) -> Remark { read(line, samples.july, samples.ledger()) }
@@ -497,4 +500,65 @@ test "any ordinary way to say that one of us reverses badly says so" {
 
   expect frames.filter(frame => heard(frame.replace("_", who)) != :reversing(side, :hard)) == []
   expect heard("{who} seem terribly good at reversing.") == :reversing(side, :easy)
+}
+
+// Ways to say how far off a gate is, and not whose it is.
+const far_off = ["it's a long way back", "the gate is miles off", "the gate isn't near"]
+const near_by = ["the gate is close", "it's only a few yards", "it isn't far to the gate"]
+
+// The "I", "you" and "that" in these aren't anybody's claim to a thing.
+const empty_frames = [
+  "_.",
+  "You know _.",
+  "You know that _.",
+  "I'm afraid that _.",
+  "I see _.",
+  "Mind you, _.",
+  "_ you see.",
+  "_, you know.",
+  "_ this morning.",
+]
+
+test "a gate that nobody is said to have is mine if it's far" {
+  frame = each(empty_frames)
+  expect far_off.filter(far => heard(frame.replace("_", far)) != :gate(:player, :hard)) == []
+  expect heard("{each(far_off)}, but your gate is handy.") == :gate(:player, :hard)
+}
+
+test "and his if it's near, or neither" {
+  expect near_by.filter(near => heard(near) != :gate(:neighbor, :easy)) == []
+  expect heard("They've painted the gate.") == :gate(:neighbor, none)
+}
+
+test "a far gate is whoever's the line says, in any of its clauses" {
+  (side, place, my, me, pointer) = each(
+    (Side.player, "orchard", "my", "me", "this"),
+    (Side.neighbor, "chapel", "your", "you", "that"),
+  )
+  said = [
+    "{pointer} is a long way back.",
+    "Isn't {pointer} the long way back?",
+    "You know {pointer} gate is far.",
+    "It's a long way back, {pointer}.",
+    "It's a long way back, {pointer} gate.",
+    "It's a long way back, {my} gate.",
+    "It's a long way back, for {me}.",
+    "It's a long way back. To the {place}, I mean.",
+    "Behind {me}, it's a long way back.",
+  ]
+
+  expect said.filter(line => heard(line) != :gate(side, :hard)) == []
+}
+
+test "he believes in my long way back just when it is one" (yards: u16) {
+  lane = Lane {
+    ..samples.july,
+    player: Tractor { ..samples.july.player, yards_to_gate: Int(yards) + 1 },
+    neighbor: Tractor { ..samples.july.neighbor, yards_to_gate: 0 },
+  }
+
+  meaning = Mind { lane }.interpret(read(far_off[0], lane, samples.ledger()), samples.ledger())
+  far_gate = hints.make(lane, :player, :far_gate)
+  expect meaning
+    == if lane.player.yards_to_gate >= 100 { :hints(far_gate) } else { :fibs(far_gate) }
 }
