@@ -8,9 +8,8 @@
 - Should talk of any debt call in an old favor? Today "You owe me for the beer" spends one of the
   player's, and "I owe my brother a fiver" or "Can you lend me a rope?" hands him one of his. They
   could be small talk.
-- Should he go by what's said of a load, and whose gate is meant if the line doesn't say? Today
-  naming a load only draws his eye to it, so "Your lambs can wait" helps him. The gate is his, even
-  in "It's a long way back".
+- Should he go by what's said of a load? Today naming a load only draws his eye to it, so "Your
+  lambs can wait" helps him.
 - Is "You're in my way" or "I need to get past" a demand? Neither is an order or a question, or says
   that he must move or that I want him to, so here they aren't. "Can I get past?" is.
 
@@ -52,6 +51,8 @@
   it?" doesn't. Bad weather is a threat even if it's denied.
 - Praise or blame of something else isn't about the weather just because it ends in "today". A line
   that compares the gates is about the first one named.
+- Where a line doesn't say whose gate it is, one that's called far is the player's, and any other is
+  his. "That" points at his.
 - An ordinary form of a weather word counts as that word. Naming a season, even winter, is a remark
   on today's weather, unless the same clause names some weather or praises the day.
 - Naming a favor calls it in, even one that the player owes or denies. It stays spent whoever backs

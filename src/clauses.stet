@@ -112,6 +112,11 @@ pub fn Clause.without(self, vocabulary: Str) -> Clause {
 
 pub fn Clause.is_empty(self) -> Bool { @text == " . " }
 
+// Whether every word is in the vocabulary, whose phrases have to be single words.
+pub fn Clause.is_only(self, vocabulary: Str) -> Bool {
+  words_of(@text).all(word => of_words([word]).has(vocabulary))
+}
+
 pub fn Clause.starts_with(self, vocabulary: Str) -> Bool { @find(vocabulary) == 0 }
 
 pub fn Clause.ends_with(self, vocabulary: Str) -> Bool {
@@ -186,6 +191,25 @@ pub fn Clause.owner(self, vocabulary: Str) -> Side? {
   }
 
   person(word)
+}
+
+const asides = """
+  you know, you see, mind you, i see, i think, i suppose, i reckon, i expect, i hear, im afraid,
+  this morning, this afternoon, this evening
+  """
+
+// Like `owner`, but nobody owns a thing just by "You know that it's" or "I see the".
+pub fn Clause.stated_owner(self, vocabulary: Str) -> Side? {
+  plain = @without(asides)
+  is_reported = plain.starts_with("that it, that its, that the, that there, that theres")
+  if is_reported { plain.after("that")?.owner(vocabulary) } else { plain.owner(vocabulary) }
+}
+
+const pointing = "this, that, one, is, for, me, you, mine, yours"
+
+// Says who is meant by a clause that only points, as the last does in "Steep, that".
+pub fn Clause.pointed_at(self) -> Side? {
+  if @is_only(pointing) { @owner(pointing) } else { none }
 }
 
 table doer(word: Str) -> Side? {

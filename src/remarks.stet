@@ -37,7 +37,7 @@ pub fn read(line: Str, lane: Lane, ledger: Ledger) -> Remark {
   said = clauses.sentences(line).flat_map(sentence => sentence.clauses)
   named_favor(said, ledger)
     else first_in(said, clause => weather(clause, lane))
-    else first_in(said, gate)
+    else first_in(said, clause => gate(clause, said))
     else first_in(said, hill_or_cab)
     else first_in(said, clause => load(clause, lane))
     else first_in(said, time)
@@ -147,7 +147,7 @@ fn is_about_the_day(clause: Clause, lane: Lane) -> Bool {
   if not clause.has(the_day) { return false }
 
   timeless = clause.without("today, this morning, this afternoon, this evening")
-  other_topic = gate(clause)
+  other_topic = gate(clause, [])
     else hill_or_cab(clause)
     else load(clause, lane)
     else time(clause)
@@ -184,11 +184,27 @@ const reluctance = """
   dont want
   """
 
-fn gate(clause: Clause) -> Remark? {
+fn gate(clause: Clause, line: [Clause]) -> Remark? {
   if not clause.has(gate_words) { return none }
 
-  side = gate_named_first(clause) else clause.owner(gate_words) else :neighbor
-  :gate(side, ease(clause.without(reluctance), near_words, far_words))
+  said = distance(clause)
+  if said == :hard { return :gate(whose_far_gate(clause, line), said) }
+
+  :gate(gate_named_first(clause) else clause.owner(gate_words) else :neighbor, said)
+}
+
+fn distance(clause: Clause) -> Ease? { ease(clause.without(reluctance), near_words, far_words) }
+
+// It's the speaker's own, unless the line says otherwise, as in "It's a long way back, your gate".
+// A gate that another clause calls near is the other one.
+fn whose_far_gate(clause: Clause, line: [Clause]) -> Side {
+  stated_gate(clause)
+    else line.filter(other => distance(other) != :easy).filter_map(stated_gate).first()
+    else :player
+}
+
+fn stated_gate(clause: Clause) -> Side? {
+  gate_named_first(clause) else clause.stated_owner(gate_words) else clause.pointed_at()
 }
 
 const my_gate = "orchard, behind me, my gate, back for me"
