@@ -337,3 +337,19 @@ test "a long way back is my own, unless I point at his" with scenarios {
     expect pointed == "Your gate is too far back to reverse to. [reversing: 1 to him]"
   })
 }
+
+test "a hurry that I wouldn't be in but for the vet is a hurry" with scenarios {
+  with_game(() => {
+    said = [
+      "I wouldn't be in a hurry but for the vet.",
+      "I wouldn't be in a hurry if it weren't for the vet.",
+      "I'm not in a hurry.",
+    ]
+    busy = "I have somewhere to be. I'm in more of a hurry."
+    expect translations(1, said) == [
+      "{busy} [hurry: 2 to you]",
+      "As has been mentioned: {busy}",
+      "I have nothing better to do than reverse. [hurry: 2 to him]",
+    ]
+  })
+}
