@@ -562,3 +562,45 @@ test "he believes in my long way back just when it is one" (yards: u16) {
   expect meaning
     == if lane.player.yards_to_gate >= 100 { :hints(far_gate) } else { :fibs(far_gate) }
 }
+
+table Denial | words: Str                     | side: Side {
+  would      | "I wouldn't be in a hurry"     | :player
+  bare       | "No rush"                      | :player
+  never      | "I'd never be busy"            | :player
+  late       | "I'm not late"                 | :player
+  his        | "You wouldn't be in any hurry" | :neighbor
+  his_too    | "You'd be in no rush"          | :neighbor
+}
+
+test "a denied hurry that goes on to its exception is that farmer's hurry" {
+  denial = each(Denial.all)
+  expect heard(denial.words) == :leisure(denial.side)
+
+  pause = each(" ", ", ", "... ", ", Thwaite, ", ", you know, ")
+  reason = each("the vet", "my wife", "you")
+  exceptions = ["but for", "if it weren't for", "if it were not for", "if it wasn't for"]
+  expect exceptions.filter(
+    words => heard("{denial.words}{pause}{words} {reason}.") != :hurry(denial.side)
+  ) == []
+}
+
+test "and so is one that starts with it" {
+  denial = each(Denial.all)
+  expect heard("If it weren't for the vet{each("", ",")} {denial.words}.") is :hurry(_)
+}
+
+test "a denied hurry that goes on any other way is still denied" {
+  denial = each(Denial.all)
+  endings = [
+    " but the vet is.",
+    ", for once.",
+    " for the vet.",
+    " and for good reason.",
+    ". If it weren't for you I'd be asleep.",
+    ", and I'd be asleep but for the noise.",
+  ]
+
+  expect endings.filter(ending => heard("{denial.words}{ending}") != :leisure(denial.side)) == []
+  expect heard("I'd be in a hurry if it weren't for the wife.") == :leisure(:player)
+  expect heard("I'm slow, but for once I'm in no hurry.") == :leisure(:player)
+}
