@@ -49,6 +49,7 @@
   always says that the player has time to spare.
 - A negative turns around praise of the day, a distance, a hurry or a knack for reversing, but "Isn't
   it?" doesn't. Bad weather is a threat even if it's denied.
+- A denied hurry is a hurry if its sentence goes straight on "but for" or "if it weren't for".
 - Praise or blame of something else isn't about the weather just because it ends in "today". A line
   that compares the gates is about the first one named.
 - Where a line doesn't say whose gate it is, one that's called far is the player's, and any other is

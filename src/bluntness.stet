@@ -281,7 +281,7 @@ fn orders(clause: Clause, previous: read Clause?) -> Bool {
 
   // The verb may only finish what came before, as in "I can do anything but reverse".
   is_unfinished = previous is some(words) and words.ends_with("you to, anything, everything")
-  not is_unfinished and not clause.follows_and and is_about_this_lane(clause, verbs)
+  not is_unfinished and clause.conjunction != "and" and is_about_this_lane(clause, verbs)
 }
 
 // Strings can trail after the offer's own sentence, as in "I'll back up. For a price."
@@ -377,7 +377,8 @@ fn is_bare(clause: Clause, subject: Str, verbs: Str) -> Bool {
 fn carries_on(clause: Clause, previous: read Clause?, openings: Str, verbs: Str) -> Bool {
   earlier = previous else return false
   lead = clause.before(verbs) else return false
-  is_joined = (clause.follows_and and lead.is_empty()) or opens_with(lead, "kind as to, good as to")
+  is_joined =
+    (clause.conjunction == "and" and lead.is_empty()) or opens_with(lead, "kind as to, good as to")
   is_joined
     and is_about_this_lane(clause, verbs)
     and not earlier.has_denial()

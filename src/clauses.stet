@@ -6,8 +6,8 @@ import unicode
 import ./lane { Side }
 
 // The words are in lower case with no apostrophes, and each has a space on both sides. A period
-// follows the last.
-pub type Clause { text: Text, pub readonly follows_and: Bool = false }
+// follows the last. The conjunction is the one that leads into the clause, or else empty.
+pub type Clause { text: Text, pub readonly conjunction: Text = "" }
 
 pub type Sentence { text: Text, pub readonly clauses: List<Clause> }
 
@@ -30,18 +30,18 @@ pub fn sentences(line: Str) -> List<Sentence> {
 }
 
 fn split(sentence: Str) -> List<Clause> {
-  var clauses = List<Clause>(), follows_and = false
+  var clauses = List<Clause>(), conjunction = ""
   for part in unicode.split_where(sentence, c => c is ',' | ':' | '—') {
     words = words_of(part).filter(word => not fillers.has(word))
     var at = 0
     for run in words.split_where(word => conjunctions.has(word)) {
       if not run.is_empty() {
-        clauses.push(Clause { ..of_words(run), follows_and })
-        follows_and = false
+        clauses.push(Clause { ..of_words(run), conjunction })
+        conjunction = ""
       }
 
       at += run.size + 1
-      if at <= words.size { follows_and = words[at - 1] == "and" }
+      if at <= words.size { conjunction = words[at - 1] }
     }
   }
 
@@ -197,6 +197,8 @@ const asides = """
   you know, you see, mind you, i see, i think, i suppose, i reckon, i expect, i hear, im afraid,
   this morning, this afternoon, this evening
   """
+
+pub fn Clause.is_aside(self) -> Bool { @without(asides).is_empty() }
 
 // Like `owner`, but nobody owns a thing just by "You know that it's" or "I see the".
 pub fn Clause.stated_owner(self, vocabulary: Str) -> Side? {

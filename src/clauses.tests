@@ -15,9 +15,9 @@ test "a sentence knows whether it's a question, and keeps the words that its cla
   expect not answer.is_question() and answer.whole().text == " perhaps but no . "
 }
 
-test "a clause knows whether it's joined on by and" {
+test "a clause knows which conjunction joins it on" {
   said = all_of("Stop and look, listen and, please, wait but go")
-  expect said.map(part => part.follows_and) == [false, true, false, true, false]
+  expect said.map(part => part.conjunction) == ["", "and", "", "and", "but"]
 }
 
 test "a phrase matches whole words, unless it's a stem" {

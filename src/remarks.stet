@@ -1,6 +1,6 @@
 // Finds what a typed line is about. What it implies is for the neighbor to work out.
 import ./bluntness
-import ./clauses { Clause }
+import ./clauses { Clause, Sentence }
 import ./commands
 import ./favors { Deed, Favor, Ledger }
 import ./lane { Lane, Load, Side, Weather }
@@ -34,13 +34,17 @@ pub fn read(line: Str, lane: Lane, ledger: Ledger) -> Remark {
   if own.any(bluntness.is_demand) { return :demand }
   if bluntness.has_offer(own) { return :offer }
 
-  said = clauses.sentences(line).flat_map(sentence => sentence.clauses)
+  sentences = clauses.sentences(line)
+  said = sentences.flat_map(sentence => sentence.clauses)
   named_favor(said, ledger)
     else first_in(said, clause => weather(clause, lane))
     else first_in(said, clause => gate(clause, said))
     else first_in(said, hill_or_cab)
     else first_in(said, clause => load(clause, lane))
-    else first_in(said, time)
+    else first_amid(
+      sentences,
+      (_, clause, later) => excepted_hurry(clause, later) else time(clause),
+    )
     else first_in(said, reversing)
     else any_favor(said, ledger)
     else :small_talk
@@ -49,6 +53,18 @@ pub fn read(line: Str, lane: Lane, ledger: Ledger) -> Remark {
 fn first_in(said: [Clause], topic: fn(Clause) -> Remark?) -> Remark? {
   for clause in said {
     if topic(clause) is some(remark) { return remark }
+  }
+
+  none
+}
+
+// For a topic that also depends on the earlier or later clauses of its sentence.
+fn first_amid(sentences: [Sentence], topic: fn([Clause], Clause, [Clause]) -> Remark?) -> Remark? {
+  for sentence in sentences {
+    said = sentence.clauses
+    for at, clause in said {
+      if topic(said[..at], clause, said[at + 1..]) is some(remark) { return remark }
+    }
   }
 
   none
@@ -288,6 +304,26 @@ fn time(clause: Clause) -> Remark? {
   if not clause.has(engagement) { return none }
 
   if denies_engagement(clause) { :leisure(side) } else { :hurry(side) }
+}
+
+const if_not_for = "if it werent for, if it were not for, if it wasnt for, if it was not for"
+
+// "I wouldn't be in a hurry but for the vet" says that I am in one.
+fn excepted_hurry(clause: Clause, later: [Clause]) -> Remark? {
+  if clause.before(if_not_for) is some(lead) {
+    return denied_hurry(if time(lead) is none { try clause.after(if_not_for) } else { lead })
+  }
+
+  hurry = try denied_hurry(clause)
+  next = try later.first_where(other => not other.is_aside())
+  is_exception =
+    next.starts_with(if_not_for) or (next.conjunction == "but" and next.starts_with("for"))
+  if is_exception { hurry } else { none }
+}
+
+// Returns the hurry that the clause denies.
+fn denied_hurry(clause: Clause) -> Remark? {
+  if clause.is_negative() and time(clause) is some(:leisure(side)) { :hurry(side) } else { none }
 }
 
 // "I'm not late", but not "I mustn't be late" or "I hope I'm not late".

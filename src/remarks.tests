@@ -586,7 +586,8 @@ test "a denied hurry that goes on to its exception is that farmer's hurry" {
 
 test "and so is one that starts with it" {
   denial = each(Denial.all)
-  expect heard("If it weren't for the vet{each("", ",")} {denial.words}.") is :hurry(_)
+  opening = each("If", "Well if")
+  expect heard("{opening} it weren't for the vet{each("", ",")} {denial.words}.") is :hurry(_)
 }
 
 test "a denied hurry that goes on any other way is still denied" {
