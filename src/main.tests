@@ -353,3 +353,14 @@ test "a hurry that I wouldn't be in but for the vet is a hurry" with scenarios {
     ]
   })
 }
+
+test "praise, a comma and the day is praise of the day" with scenarios {
+  with_game(() => {
+    basking = "I'm enjoying this. I have all day to reverse in."
+    expect translations(1, ["Lovely, this rain.", "Lovely, this weather.", "Grand, the day."]) == [
+      "I have no cab. I need to get home first. [hurry: 2 to you]",
+      "{basking} [hurry: 2 to him]",
+      "As has been mentioned: {basking}",
+    ]
+  })
+}
