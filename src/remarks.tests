@@ -605,3 +605,47 @@ test "a denied hurry that goes on any other way is still denied" {
   expect heard("I'd be in a hurry if it weren't for the wife.") == :leisure(:player)
   expect heard("I'm slow, but for once I'm in no hurry.") == :leisure(:player)
 }
+
+test "any praise of the day is still that with a comma in it" {
+  day = each("this weather", "the weather", "the day", "this morning", "today", "the weather today")
+  frame = each("_, #.", "Well, very _, #!", "Isn't it _, #?", "_, isn't it, #?", "_, #, isn't it?")
+  words = praise.split(',').map(word => word.trim().replace("*", "r"))
+  expect words.filter(
+    word => not word.contains("weather")
+      and heard_in_fog(frame.replace("_", word).replace("#", day)) != :weather(:fine)
+  ) == []
+}
+
+test "whatever the sky, and whatever else the line brings up" {
+  lane = Lane { ..samples.july, sky: each(Weather.all) }
+  frame = each("_.", "_, but I'm late.", "Handy gate, and _.", "Rain later. _.", "That ram. _.")
+  expected = read(frame.replace("_", "lovely day"), lane, samples.ledger())
+  said = [
+    "grand, the day",
+    "good, this weather",
+    "not bad, this weather",
+    "nice and dry, this weather",
+  ]
+  expect said.filter(line => read(frame.replace("_", line), lane, samples.ledger()) != expected)
+    == []
+}
+
+test "but it takes nothing but praise, a comma, and nothing but the day" {
+  (line, remark) = each(
+    ("Lovely, that dog.", Remark.small_talk),
+    ("Lovely, this rain.", Remark.weather(:rain)),
+    ("Lovely, the day we met.", Remark.small_talk),
+    ("Lovely, these days.", Remark.small_talk),
+    ("Good, morning.", Remark.small_talk),
+    ("Fine ewes, this morning.", Remark.load(:neighbor)),
+    ("Your ewes are fat and lovely, today.", Remark.load(:neighbor)),
+    ("Not very nice, this weather.", Remark.weather(:fog)),
+    ("Not so nice, this weather.", Remark.weather(:fog)),
+    ("I'm not so grand, this weather.", Remark.weather(:fog)),
+    ("Awful, this weather.", Remark.weather(:fog)),
+    ("Fine, but this weather!", Remark.weather(:fog)),
+    ("Fine. This weather!", Remark.weather(:fog)),
+    ("Well, this weather!", Remark.weather(:fog)),
+  )
+  expect heard_in_fog(line) == remark
+}
