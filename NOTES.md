@@ -52,6 +52,7 @@
 - A denied hurry is a hurry if its sentence goes straight on "but for" or "if it weren't for".
 - Praise or blame of something else isn't about the weather just because it ends in "today". A line
   that compares the gates is about the first one named.
+- Praise, a comma, and then only the day or the weather is praise of the day.
 - Where a line doesn't say whose gate it is, one that's called far is the player's, and any other is
   his. "That" points at his.
 - An ordinary form of a weather word counts as that word. Naming a season, even winter, is a remark

@@ -54,6 +54,9 @@ fn words_of(text: Str) -> List<Str> {
 
 fn of_words(words: [Str]) -> Clause { Clause { text: " {words.join(" ")} . " } }
 
+// Runs clauses together as one, without their conjunctions.
+pub fn joined(said: [Clause]) -> Clause { of_words(said.flat_map(clause => words_of(clause.text))) }
+
 pub fn Sentence.is_question(self) -> Bool { @text.ends_with("?") }
 
 // It comes straight after the last one's mark, with a comma and no space.

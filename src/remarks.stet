@@ -37,7 +37,10 @@ pub fn read(line: Str, lane: Lane, ledger: Ledger) -> Remark {
   sentences = clauses.sentences(line)
   said = sentences.flat_map(sentence => sentence.clauses)
   named_favor(said, ledger)
-    else first_in(said, clause => weather(clause, lane))
+    else first_amid(
+      sentences,
+      (earlier, clause, _) => day_after_praise(earlier, clause) else weather(clause, lane),
+    )
     else first_in(said, clause => gate(clause, said))
     else first_in(said, hill_or_cab)
     else first_in(said, clause => load(clause, lane))
@@ -151,18 +154,46 @@ fn weather(said: Clause, lane: Lane) -> Remark? {
   }
 
   if clause.has("{praise}, {complaint}") and is_about_the_day(clause, lane) {
-    is_praised = clause.has(praise) != is_lacking(clause, "{praise}, {complaint}")
-    return :weather(if is_praised { :fine } else { sky })
+    return :weather(if is_praise(clause, praise) { :fine } else { sky })
   }
 
   if clause.has(any_weather) { :weather(sky) } else { none }
 }
 
+// "Not bad" is praise, and "Not nice" isn't.
+fn is_praise(clause: Clause, good: Str) -> Bool {
+  verdicts = "{good}, {complaint}"
+  clause.has(verdicts) and clause.has(good) != is_lacking(clause, verdicts)
+}
+
+const around_praise = """
+  well, it, its, thats, is, isnt, not, half, very, quite, rather, pretty, right, most, too,
+  absolutely, simply, indeed, enough, again
+  """
+
+// "Lovely, this weather", where one clause only praises and the next only names the day.
+fn day_after_praise(earlier: [Clause], clause: Clause) -> Remark? {
+  is_the_day = clause.has(the_day) and clause.is_only("{the_day}, the, this, that, isnt, it")
+  if not is_the_day or clause.conjunction != "" { return none }
+
+  good = if clause.has("weather") { "{praise}, good" } else { praise }
+  other = earlier.find_last_where(said => not said.is_only("{good}, {complaint}, {around_praise}"))
+  lead = if other is some(at) { earlier[at + 1..] } else { earlier }
+
+  // The praise ends a clause about something else in "Your ewes are fat and lovely, today" and
+  // "I'm not so grand, this weather".
+  is_borrowed = other is not none
+    and (not clause.without(times_of_day).has(the_day) or lead.first()?.conjunction == "so")
+  if not is_borrowed and is_praise(clauses.joined(lead), good) { :weather(:fine) } else { none }
+}
+
+const times_of_day = "today, this morning, this afternoon, this evening"
+
 // In "Your ewes look fine today", the day only says when.
 fn is_about_the_day(clause: Clause, lane: Lane) -> Bool {
   if not clause.has(the_day) { return false }
 
-  timeless = clause.without("today, this morning, this afternoon, this evening")
+  timeless = clause.without(times_of_day)
   other_topic = gate(clause, [])
     else hill_or_cab(clause)
     else load(clause, lane)
