@@ -364,3 +364,12 @@ test "praise, a comma and the day is praise of the day" with scenarios {
     ]
   })
 }
+
+test "an empty trailer is the load of whoever it's said to belong to" with scenarios {
+  with_game(() => {
+    expect translations(1, ["Your trailer is empty.", "My trailer is empty."]) == [
+      "Your lambs won't wait. You're in more of a hurry. [hurry: 2 to him]",
+      "I could reverse in a moment, with only the dog. [reversing: 2 to him]",
+    ]
+  })
+}
