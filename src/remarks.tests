@@ -649,3 +649,54 @@ test "but it takes nothing but praise, a comma, and nothing but the day" {
   )
   expect heard_in_fog(line) == remark
 }
+
+fn heard_with(line: Str, mine: Load, his: Load) -> Remark {
+  lane = Lane {
+    ..samples.july,
+    player: Tractor { ..samples.july.player, load: mine },
+    neighbor: Tractor { ..samples.july.neighbor, load: his },
+  }
+
+  read(line, lane, samples.ledger())
+}
+
+test "a trailer that's said to be empty is its owner's load, whatever either is hauling" (
+  my_load: Load,
+  his_load: Load,
+) {
+  (side, my, mine, ive, pointer) = each(
+    (Side.player, "my", "mine", "I've", "this"),
+    (Side.neighbor, "your", "yours", "you've", "that"),
+  )
+  said = [
+    "{my} trailer is empty.",
+    "I see that {my} trailer's empty, you know.",
+    "{pointer} trailer looks empty.",
+    "That trailer of {mine} is empty.",
+    "That's an empty trailer {ive} got.",
+    "Empty, {my} trailer.",
+    "It's empty, isn't it, {my} trailer?",
+    "{my} trailer is empty of hay.",
+    "The dog likes {my} empty trailer.",
+  ]
+
+  for (a, b) in [(my_load, his_load), (Load.dog, his_load), (my_load, Load.dog)] {
+    expect said.filter(line => heard_with(line, a, b) != :load(side)) == []
+  }
+}
+
+test "so is a farmer who's said to be running empty, where either has the dog" {
+  (a, b) = each((Load.dog, Load.hay), (Load.hay, Load.dog))
+  expect heard_with(each("You're running empty.", "Yours is empty.", "Empty, that."), a, b)
+    == :load(:neighbor)
+  expect heard_with(each("I'm running empty.", "Mine's empty.", "Empty, this."), a, b)
+    == :load(:player)
+}
+
+test "where the line doesn't say whose, the empty one is the one with the dog" {
+  (a, b, side) = each((Load.dog, Load.hay, Side.player), (Load.hay, Load.dog, Side.neighbor))
+  frame = each(empty_frames)
+  said = ["the trailer is empty", "it's an empty trailer", "it's empty, but your trailer is full"]
+  expect said.filter(line => heard_with(frame.replace("_", line), a, b) != :load(side)) == []
+  expect heard_with(each("My dog looks well.", "Your dog looks well."), a, b) == :load(side)
+}
