@@ -55,6 +55,8 @@
 - Praise, a comma, and then only the day or the weather is praise of the day.
 - Where a line doesn't say whose gate it is, one that's called far is the player's, and any other is
   his. "That" points at his.
+- A line that says whose trailer is empty is about that farmer's load. Otherwise "empty" means
+  whoever has the dog.
 - An ordinary form of a weather word counts as that word. Naming a season, even winter, is a remark
   on today's weather, unless the same clause names some weather or praises the day.
 - Naming a favor calls it in, even one that the player owes or denies. It stays spent whoever backs

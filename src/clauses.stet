@@ -197,8 +197,8 @@ pub fn Clause.owner(self, vocabulary: Str) -> Side? {
 }
 
 const asides = """
-  you know, you see, mind you, i see, i think, i suppose, i reckon, i expect, i hear, im afraid,
-  this morning, this afternoon, this evening
+  you know, you see, mind you, i see, i think, i suppose, i reckon, i expect, i hear, i notice,
+  i bet, i guess, im afraid, this morning, this afternoon, this evening
   """
 
 pub fn Clause.is_aside(self) -> Bool { @without(asides).is_empty() }

@@ -43,7 +43,7 @@ pub fn read(line: Str, lane: Lane, ledger: Ledger) -> Remark {
     )
     else first_in(said, clause => gate(clause, said))
     else first_in(said, hill_or_cab)
-    else first_in(said, clause => load(clause, lane))
+    else first_amid(sentences, (_, clause, later) => load(clause, later, lane))
     else first_amid(
       sentences,
       (_, clause, later) => excepted_hurry(clause, later) else time(clause),
@@ -196,7 +196,7 @@ fn is_about_the_day(clause: Clause, lane: Lane) -> Bool {
   timeless = clause.without(times_of_day)
   other_topic = gate(clause, [])
     else hill_or_cab(clause)
-    else load(clause, lane)
+    else load(clause, [], lane)
     else time(clause)
     else reversing(clause)
   timeless.has("{the_day}, its, it is") or other_topic is none
@@ -295,12 +295,29 @@ table load_words(load: Load) -> Str {
 
 const any_load = "load*, trailer*, tractor*, cargo, bales, haul*, carrying, heavy"
 
-fn load(clause: Clause, lane: Lane) -> Remark? {
+fn load(clause: Clause, later: [Clause], lane: Lane) -> Remark? {
   sides = Side.all.filter(side => clause.has(load_words(lane.tractor(side).load)))
-  if sides is [side] { return :load(side) }
   if sides.is_empty() and not clause.has(any_load) { return none }
+  if whose_is_empty(clause, later) is some(side) { return :load(side) }
+  if sides is [side] { return :load(side) }
 
   :load(clause.owner("{any_load}, {load_words(lane.player.load)}") else :player)
+}
+
+const running_empty = """
+  running empty, im empty, i am empty, youre empty, you are empty, mine is empty, yours is empty
+  """
+
+// The owner can come afterward, as in "Empty, your trailer".
+fn whose_is_empty(clause: Clause, later: [Clause]) -> Side? {
+  if not clause.has("empty") { return none }
+  if clause.has("mines empty") { return :player }
+
+  clause.stated_owner("{any_load}, {running_empty}")
+    else later
+      .filter(other => other.conjunction == "")
+      .filter_map(other => other.stated_owner(any_load) else other.pointed_at())
+      .first()
 }
 
 // "No hurry" and "I haven't got all day" turn these two around.
