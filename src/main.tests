@@ -373,3 +373,13 @@ test "an empty trailer is the load of whoever it's said to belong to" with scena
     ]
   })
 }
+
+test "he doesn't give way with his milk still to mention" with scenarios {
+  with_game(() => {
+    said = "How's the calf?\nDeep ditch.\nI have quite a load on.\nMuddy underfoot.\n"
+    output = run_command("--seed 2074", input: said).stdout
+    expect not output.contains("Thwaite backs up")
+    expect output.contains("= My milk won't wait. I'm in more of a hurry. [hurry: 2 to him]")
+    expect output.contains("In all, 4 to you.")
+  })
+}
