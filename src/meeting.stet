@@ -141,11 +141,13 @@ pub fn Meeting.exchange(edit self, words: Str, remark: Remark, edit ledger: Ledg
     (@ending == :prevails) == (lead <= -5 or (@remarks_left == 0 and lead <= 0))
   }
 
-  // He never sits on while 5 behind. With time left, he doesn't give way to a smaller lead while he
-  // has a hint to drop.
+  // He never sits on while 5 behind. With time left, he doesn't give way while he has a hint that
+  // would leave him less than 5 behind.
   claim if @ending is none and remark is not :small_talk { @mind.lead() < 5 }
-  claim if @ending == :gives_way and @remarks_left > 0 and lead <= 5 {
-    every hint in hints.available(@mind.lane, :neighbor) { @mind.raised.has(hint) }
+  claim if @ending == :gives_way and @remarks_left > 0 {
+    every hint in hints.available(@mind.lane, :neighbor) {
+      @mind.raised.has(hint) or lead + Meaning.hints(hint).points() >= 5
+    }
   }
 
   heard = @mind.interpret(remark, ledger)

@@ -1,4 +1,6 @@
-import ./lane { Lane, Tractor }
+import random
+import ./favors
+import ./lane { Lane, Season, Tractor }
 import ./samples { july }
 
 const in_slippers = Lane { ..july, neighbor: Tractor { ..july.neighbor, errand: none } }
@@ -48,4 +50,43 @@ test "a demand loses, and an offer is a favor unless the player was losing" {
 
 test "he takes no advantage of small talk" {
   expect answer(each(-9, 0, 9), :nothing, is_time_up: each(false, true)) == :nothing
+}
+
+test "with time left, he gives way only if no hint would leave him less than 5 behind" (
+  seed: u32,
+  season: Season,
+  is_raised: [Bool; 12],
+  heard: Meaning,
+) {
+  var rng = random.new(seed)
+  ledger = favors.draw(edit rng)
+  scene = lane.draw(edit rng, season, none)
+  var raised = List<hints.Hint>(), unsaid = List<hints.Hint>()
+  for at, hint in hints.available(scene, :neighbor) {
+    if is_raised[at] { raised.push(hint) } else { unsaid.push(hint) }
+  }
+
+  for lead in -4..12 {
+    if reply(Mind { lane: scene, hurry: lead, raised }, ledger, heard, false) == :ends(:gives_way) {
+      expect unsaid.all(hint => lead - hint.weight >= 5)
+    }
+  }
+}
+
+// Two of his hints are worth 3 here: the cold for his lambs, and the icy hill.
+const icy = Lane { ..july, sky: :cold, neighbor: Tractor { ..july.neighbor, load: :lambs } }
+
+test "if his favor wouldn't save him, he drops a hint that would, on the question raised" {
+  var ledger = Ledger.new()
+  ledger.record(Favor { deed: :ladder, by: :neighbor })
+  mind = Mind { lane: icy, hurry: 7 }
+  expect reply(mind, ledger, about_rain, false) == :hints(hints.make(icy, :neighbor, :threatened))
+  expect reply(mind, ledger, about_hay, false) == :hints(hints.make(icy, :neighbor, :uphill))
+
+  // He still prefers the favor where it's enough.
+  expect reply(Mind { ..mind, hurry: 6 }, ledger, about_rain, false) is :calls_in(_)
+}
+
+test "but he doesn't spend a favor that he's unwilling to, even to save himself" {
+  expect answer(7, about_rain, in_slippers) == :ends(:gives_way)
 }
