@@ -26,6 +26,7 @@
 8. No line of mine calls in a favor without bringing one up.
 9. His hints are true of the lane, and neither they nor the favors that he calls in ever help me.
 10. Asking for the list, the scene or the help never spends a favor, scores a point or takes time.
+11. With time left, he never gives way while a hint of his would leave him less than 5 behind.
 
 ## Other rules
 - Nothing is saved between runs, and the player can leave after any of the year's meetings.
@@ -67,9 +68,10 @@
 - He knows where the gates are, and whether he's busy (a tie) or not (slippers). He believes in the
   player's hurry until they plead it on the free day, and never after that meeting. But he never
   corrects a mistake that suits him.
-- The player backs up if still 5 behind after a remark. He backs up if his answer would leave him 5
-  behind, or if he's behind with no answer that he's willing to give. After eight remarks whoever is
-  behind backs up, and in a tie it's the player.
+- The player backs up if still 5 behind after a remark. If the answer that Thwaite prefers would
+  leave him 5 behind, he drops the hint that he likes best of those that wouldn't, and with none he
+  backs up. So he does if he's behind with no answer that he's willing to give. After eight remarks
+  whoever is behind backs up, and in a tie it's the player.
 - Offering to back up while level or ahead earns a favor. No other reversal does.
 - An outright demand loses the meeting, and the player starts each later one that year 2 behind.
 - Leaving in the middle of a meeting, by `quit` or the end of input, still prints its translation.

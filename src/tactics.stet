@@ -38,7 +38,11 @@ pub fn reply(mind: Mind, ledger: Ledger, heard: Meaning, is_time_up: Bool) -> Me
     return if lead > 0 { :ends(:gives_way) } else { :stalls }
   }
 
-  if lead + answer.points() >= decisive_lead { :ends(:gives_way) } else { answer }
+  if lead + answer.points() < decisive_lead { return answer }
+
+  // The answer that he prefers isn't enough, but a weightier hint may be.
+  saving = best_hint(mind, heard, min_weight: lead - decisive_lead + 1)
+  if saving is some(hint) { :hints(hint) } else { :ends(:gives_way) }
 }
 
 // He likes to answer a favor with a favor. Otherwise he spends one only if he has somewhere to be,
@@ -53,10 +57,10 @@ fn best_answer(mind: Mind, ledger: Ledger, heard: Meaning) -> Meaning? {
 }
 
 // He prefers to stay on the question that the player raised.
-fn best_hint(mind: Mind, heard: Meaning) -> hints.Hint? {
+fn best_hint(mind: Mind, heard: Meaning, min_weight: Int = 1) -> hints.Hint? {
   ground = heard.effect()?.ground
   hints.available(mind.lane, :neighbor)
-    .filter(hint => not mind.raised.has(hint))
+    .filter(hint => not mind.raised.has(hint) and hint.weight >= min_weight)
     .max_by(hint => 2 * hint.weight + if hint.reason.ground == ground { 3 } else { 0 })
 }
 
