@@ -203,11 +203,13 @@ const asides = """
 
 pub fn Clause.is_aside(self) -> Bool { @without(asides).is_empty() }
 
-// Like `owner`, but nobody owns a thing just by "You know that it's" or "I see the".
+// Like `owner`, but nobody owns a thing just by "You know that it's" or "I see the", and Thwaite
+// can be spoken of as well as to.
 pub fn Clause.stated_owner(self, vocabulary: Str) -> Side? {
   plain = @without(asides)
   is_reported = plain.starts_with("that it, that its, that the, that there, that theres")
-  if is_reported { plain.after("that")?.owner(vocabulary) } else { plain.owner(vocabulary) }
+  side = if is_reported { plain.after("that")?.owner(vocabulary) } else { plain.owner(vocabulary) }
+  if side is none and @has(vocabulary) and @has("his, him, thwaites") { :neighbor } else { side }
 }
 
 const pointing = "this, that, one, is, for, me, you, mine, yours"

@@ -700,3 +700,10 @@ test "where the line doesn't say whose, the empty one is the one with the dog" {
   expect said.filter(line => heard_with(frame.replace("_", line), a, b) != :load(side)) == []
   expect heard_with(each("My dog looks well.", "Your dog looks well."), a, b) == :load(side)
 }
+
+test "a far gate or an empty trailer is his if I speak of him, too" {
+  his = each("his", "Thwaite's")
+  expect heard(each("{his} gate is far.", "It's a long way back to {his} gate."))
+    == :gate(:neighbor, :hard)
+  expect heard_with("{his} trailer is empty.", :dog, :hay) == :load(:neighbor)
+}
