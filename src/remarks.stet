@@ -168,7 +168,7 @@ fn is_praise(clause: Clause, good: Str) -> Bool {
 
 const around_praise = """
   well, it, its, thats, is, isnt, not, half, very, quite, rather, pretty, right, most, too,
-  absolutely, simply, indeed, enough, again
+  absolutely, simply, truly, perfectly, indeed, enough, again, how, couldnt, be
   """
 
 // "Lovely, this weather", where one clause only praises and the next only names the day.

@@ -625,6 +625,8 @@ test "whatever the sky, and whatever else the line brings up" {
     "good, this weather",
     "not bad, this weather",
     "nice and dry, this weather",
+    "how lovely, this weather",
+    "couldn't be nicer, the day",
   ]
   expect said.filter(line => read(frame.replace("_", line), lane, samples.ledger()) != expected)
     == []
