@@ -1,17 +1,7 @@
 # Notes
 
 ## Open questions
-- Should the player get a chance to take a line back? Lists of words can't keep rules 7 and 8 for
-  all of English, and a misheard line can't be undone. "Reverse! Me? Never." is still a demand,
-  "I'll shift the load" and "You win?" are offers, and "The vet is due for my calves" spends the
-  calving. He could ask "What was that?" before such a line counts. Today it counts at once.
-- Should talk of any debt call in an old favor? Today "You owe me for the beer" spends one of the
-  player's, and "I owe my brother a fiver" or "Can you lend me a rope?" hands him one of his. They
-  could be small talk.
-- Should he go by what's said of a load? Today naming a load only draws his eye to it, so "Your
-  lambs can wait" helps him.
-- Is "You're in my way" or "I need to get past" a demand? Neither is an order or a question, or says
-  that he must move or that I want him to, so here they aren't. "Can I get past?" is.
+None.
 
 ## Rules that must always hold
 1. The neighbor never asks me outright to move.
@@ -22,8 +12,8 @@
 5. Whatever he recognizes as weather, he hears a hint in.
 6. Somebody backs up in the end, and it's never the one who had the better of the argument, unless
    they offered to or asked outright.
-7. I'm taken to have asked or offered only if I plainly did.
-8. No line of mine calls in a favor without bringing one up.
+7. I'm taken to have asked or offered only if I plainly did, within README.md's limits of his reading.
+8. No line of mine calls in a favor without bringing one up, within the same limits.
 9. His hints are true of the lane, and neither they nor the favors that he calls in ever help me.
 10. Asking for the list, the scene or the help never spends a favor, scores a point or takes time.
 11. With time left, he never gives way while a hint of his would leave him less than 5 behind.
@@ -34,6 +24,7 @@
   named favor, the weather, a gate, the hill or a cab, a load, the time, reversing, favors in general.
 - Denying that I'm asking him to reverse is heard as "You're good at reversing." So is denying that
   he has to.
+- "You're in my way" and "I need to get past" aren't demands, but "Can I get past?" is.
 - Blunt words are a quotation if somebody else is named as saying them, before or after, or if
   they're in quotation marks with more around them than "I said". "I give up" in a question only
   gives up guessing.
@@ -56,14 +47,16 @@
 - Praise, a comma, and then only the day or the weather is praise of the day.
 - Where a line doesn't say whose gate it is, one that's called far is the player's, and any other is
   his. "That" points at his.
+- Naming a load only draws his eye to it, so "Your lambs can wait" helps him.
 - A line that says whose trailer is empty is about that farmer's load. Otherwise "empty" means
   whoever has the dog.
 - An ordinary form of a weather word counts as that word. Naming a season, even winter, is a remark
   on today's weather, unless the same clause names some weather or praises the day.
 - Naming a favor calls it in, even one that the player owes or denies. It stays spent whoever backs
   up. A month alone doesn't name a reversal, but "Remember April?" or "I backed up last time" does.
-- Speaking of a debt calls in a favor of whoever the line says is owed, and the player's if it
-  doesn't say. If it names a favor that was never done, it calls in none.
+- Speaking of any debt, even "Can you lend me a rope?", calls in a favor of whoever the line says is
+  owed, and the player's if it doesn't say. If it names a favor that was never done, it calls in
+  none.
 - A spent favor, or a claim that he doesn't believe, costs the player a point.
 - He knows where the gates are, and whether he's busy (a tie) or not (slippers). He believes in the
   player's hurry until they plead it on the free day, and never after that meeting. But he never

@@ -26,8 +26,8 @@ Look at both tractors before you speak, since a careless remark makes his case f
 
 ## How he reads you
 
-He goes by words and a few simple rules, so he won't always be right. A misheard line counts, even
-if it ends the meeting or spends a favor. NOTES.md has some that he's known to mishear.
+He goes by words and a few simple rules, so he won't always be right. A line counts when it's said,
+even if he mishears it and it ends the meeting or spends a favor.
 
 - **A demand** is only an order ("Back up"), a question that asks him to move ("Won't you
   reverse?"), or saying that you want him to or that he must.
@@ -43,6 +43,18 @@ if it ends the meeting or spends a favor. NOTES.md has some that he's known to m
   debt, a favor or a good turn without denying it. He knows the commoner other senses of a name,
   such as "Mind the ditch", but not all of them.
 - **The weather** is any weather word that he knows, in any ordinary form, or the name of a season.
+
+These are the limit of his reading. He's known to mishear them, and others like them:
+
+| You say | He hears |
+|-|-|
+| "Reverse! Me? Never." | a demand |
+| "I'll shift the load", "You win?" | an offer |
+| "The vet is due for my calves" | the calving, called in |
+| "I'd have all day but for the vet" | that you have time to spare |
+| "I'm in no hurry, but for you I'll make an exception" | that you're in a hurry |
+| "You can see it's a long way back" | that his gate is far |
+| "How far is the gate?" | that yours is |
 
 ## What's proved, and what's only tested
 

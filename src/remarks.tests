@@ -709,3 +709,9 @@ test "a far gate or an empty trailer is his if I speak of him, too" {
     == :gate(:neighbor, :hard)
   expect heard_with("{his} trailer is empty.", :dog, :hay) == :load(:neighbor)
 }
+
+test "what he hears in a debt, a load or a complaint doesn't go by the details" {
+  expect heard("Can you lend me a rope?") == :favor(samples.ditch)
+  expect heard("Your ewes can wait.") == :load(:neighbor)
+  expect heard(each("You're in my way.", "I need to get past.")) == :small_talk
+}
