@@ -29,3 +29,16 @@ for words in "I never said you owe me or must move" "I never said reverse, you d
   grep -q 'You climb down and walk home' out
   if grep -q 'debt: . to you' out; then exit 1; fi
 done
+
+# A megabyte whose meaning turns on both of its ends.
+long_line() { printf '%s' "$1"; yes "$2" | head -n 100000 | tr -d '\n'; echo "$3"; }
+long_line 'Favors' '?!.… ...' '' | "$PROGRAM" --seed 1 > out
+[ "$(grep -c '^He owes you for: the loan of the ram' out)" = 2 ]
+long_line 'Lovely, ' 'so grand, ' 'this weather' | "$PROGRAM" --seed 1 > out
+grep -q "= I'm enjoying this" out
+long_line "It's a long way back, " 'you know, ' 'your gate' | "$PROGRAM" --seed 1 > out
+grep -q 'He peers toward the chapel' out
+long_line 'No hurry, ' 'you know, ' 'but for the vet' | "$PROGRAM" --seed 1 > out
+grep -q 'He checks his watch' out
+long_line 'Empty, ' 'you know, ' 'your trailer' | "$PROGRAM" --seed 1 > out
+grep -q 'He considers his own lambs' out
