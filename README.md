@@ -72,9 +72,9 @@ or a translation, is only tested.
 | What either farmer's tally says he's owed is what the other's says he owes. A favor never changes hands, and only an offer made while level or ahead earns a new one. | That the printed tallies and lists match the favors in the printed conversations. |
 | A remark that's recognized as being about the weather is always taken as a hint, or as a repeat of one that has counted. | Recognizing it. That goes by a list of words, so an unusual phrase can pass as small talk. |
 | Somebody backs up by your eighth remark, not counting small talk. Unless you offered or asked outright, it's never the one who was ahead in his reckoning. | That you're taken to have offered or asked only if you plainly did, and that careful play usually wins. |
-| You back up if you're still 5 behind after any remark but small talk, and otherwise only if you offered, asked, or ran out of time without being ahead. He never sits on while 5 behind. With time left, he never gives way while a hint that he hasn't dropped would leave him less than 5 behind. | Which of those hints he drops, and when he's willing to spend a favor instead. |
+| You back up if you're still 5 behind after any remark but small talk, and otherwise only if you offered, asked, or ran out of time without being ahead. He never sits on while 5 behind. With time left, he never gives way while a hint of his that hasn't come up yet would leave him less than 5 behind. His hints are all the true ones that help him, but for saying that you're idle or enjoying the day, or that he's clumsy. | Which of those hints he drops, and when he's willing to spend a favor instead. |
 | A demand loses the meeting, and starts you 2 behind in each later one. He's wary just when he has believed in your hurry on a day when you had no errand. | That a year has four meetings and one free day, and what you're told of the outcome. |
-| A line that's recognized as asking for the list, the scene or the help is never said to him, so it spends no favor, scores no point and takes no time. | Recognizing it, whatever its capitals and closing marks. |
+| A line that's recognized as asking for the list, the scene or the help never becomes part of the conversation, which is where favors, points and time are spent. | Recognizing it, whatever its capitals and closing marks, and that the conversation goes on just as if you hadn't asked. |
 
 The proofs don't rule out a crash. A few things are checked as the game runs, and would stop it: the
 two gates are at different distances, nobody speaks once a meeting has ended, a meeting is settled
