@@ -1,7 +1,10 @@
 # Notes
 
 ## Open questions
-None.
+- Should "You can wait" reassure him about his hurry? It names nothing, and the only exception given
+  is "I can wait", so it's small talk. It used to say that he has time to spare.
+- Should "The vet can wait" be about the player's own errand? It doesn't say so, so straight after
+  his hurry it reassures him.
 
 ## Rules that must always hold
 1. The neighbor never asks me outright to move.
@@ -9,14 +12,18 @@ None.
    afterward, and every line has one.
 3. An old favor can be called in only once, by either of us, all year.
 4. His tally of favors and mine agree.
-5. Whatever he recognizes as weather, he hears a hint in.
+5. Whatever he recognizes as weather is a hint or a reassurance, never small talk.
 6. Somebody backs up in the end, and it's never the one who had the better of the argument, unless
    they offered to or asked outright.
 7. I'm taken to have asked or offered only if I plainly did, within README.md's limits of his reading.
 8. No line of mine calls in a favor without bringing one up, within the same limits.
-9. His hints are true of the lane, and neither they nor the favors that he calls in ever help me.
+9. His hints are true of the lane, though a reassurance is only opinion. Nothing that he says ever
+   helps me.
 10. Asking for the list, the scene or the help never spends a favor, scores a point or takes time.
-11. With time left, he never gives way while a hint of his would leave him less than 5 behind.
+11. With time left, he never gives way while a hint or a reassurance would leave him less than 5
+    behind.
+12. A reassurance takes back just what the excuse before it gave. No excuse is answered twice, and
+    neither of us answers more than two in a meeting.
 
 ## Other rules
 - Nothing is saved between runs, and the player can leave after any of the year's meetings.
@@ -47,7 +54,7 @@ None.
 - Praise, a comma, and then only the day or the weather is praise of the day.
 - Where a line doesn't say whose gate it is, one that's called far is the player's, and any other is
   his. "That" points at his.
-- Naming a load only draws his eye to it, so "Your lambs can wait" helps him.
+- Naming a load only draws his eye to it, so "Your lambs can wait" helps him if they haven't come up.
 - A line that says whose trailer is empty is about that farmer's load. Otherwise "empty" means
   whoever has the dog.
 - An ordinary form of a weather word counts as that word. Naming a season, even winter, is a remark
@@ -61,6 +68,24 @@ None.
 - He knows where the gates are, and whether he's busy (a tie) or not (slippers). He believes in the
   player's hurry until they plead it on the free day, and never after that meeting. But he never
   corrects a mistake that suits him.
+- An excuse is a hint about the farmer that it helps: his load, his lack of a cab, his hurry, his far
+  gate, his hill, bad light, or being no good at reversing. Nothing else can be answered.
+- A reassurance has to be the very next remark after the other farmer's excuse. Small talk and
+  commands don't lose the chance, but silence does. The player's uses one of the eight remarks, and
+  Thwaite answers it as he would a hint on that question. The excuse has still come up, so it can't
+  count again, and a bluff still makes him wary.
+- A line reassures him if it has kind words that it doesn't deny, and its topic apart from those words
+  is the excuse's trouble: his load (whatever is wrong with it), the cab, his tie or appointment or
+  the time, his gate, the hill, or weather that would raise the same excuse. A demand, an offer or a
+  named favor comes first.
+- In such a line the thing is his, unless it's "my", "of mine", "behind me", something that "I have"
+  or "I'm in", the orchard or the player's load by name. "This" points at the player's too, but for
+  the hill. The weather is nobody's.
+- Kind words that name nothing he knows are small talk, though "It'll be fine today" is weather. "I
+  can wait" isn't kind words, and says that the player has time to spare. Any other line that answers
+  nothing is read for its topic as usual.
+- With time left and a reassurance in hand, Thwaite answers an excuse that has just counted if it was
+  worth 2 or more and leaves the player ahead, or if he would otherwise back up.
 - The player backs up if still 5 behind after a remark. If the answer that Thwaite prefers would
   leave him 5 behind, he drops the hint that he likes best of those that wouldn't, and with none he
   backs up. So he does if he's behind with no answer that he's willing to give. After eight remarks
