@@ -32,6 +32,9 @@ pub fn Hint.helps(self) -> Side {
   if @reason.excuses { @about } else { @about.other() }
 }
 
+// A hint about the farmer that it helps, which is the only kind that can be answered.
+pub type Excuse = Hint where it.reason.excuses
+
 // What the lane has to be like for a hint to be true of it.
 pub spec fn is_true_of(hint: Hint, lane: Lane) -> Bool {
   (his, other) = if hint.about is :player {

@@ -1,12 +1,13 @@
 // What a line means to Thwaite, and how it moves his opinion. A line's meaning is all that he acts
 // on, and all that its translation is made from.
 import ./favors { Favor }
-import ./hints { Ground, Hint }
+import ./hints { Excuse, Ground, Hint }
 import ./lane { Side }
 
 pub type Meaning =
   // Either farmer can mean these.
   | hints(Hint)
+  | reassures(Excuse)  // the other farmer's excuse, which this takes back
   | calls_in(Favor)
   | nothing
   // Only the player is taken to mean these.
@@ -39,6 +40,10 @@ fn toward(side: Side, points: Int) -> Int {
 pub fn Meaning.effect(self) -> Effect? {
   match self {
     :hints(hint) => Effect { ground: hint.reason.ground, points: toward(hint.helps(), hint.weight) }
+    :reassures(excuse) => Effect {
+      ground: excuse.reason.ground,
+      points: -toward(excuse.helps(), excuse.weight),
+    }
     :calls_in(favor) => Effect { ground: :debt, points: toward(favor.by, favor.deed.worth) }
     :fibs(hint) => Effect { ground: hint.reason.ground, points: -1 }
     :harps_on(_) => Effect { ground: :debt, points: -1 }
@@ -54,6 +59,11 @@ pub fn Meaning.points(self) -> Int {
       == if (hint.about is :player) == hint.reason.excuses { hint.weight } else { -hint.weight }
   }
 
+  // A reassurance takes back what the excuse gave.
+  claim if self is :reassures(excuse) {
+    result == if excuse.about is :player { -excuse.weight } else { excuse.weight }
+  }
+
   // A favor helps whoever did it, whichever of them brings it up.
   claim if self is :calls_in(favor) {
     result != 0 and (result > 0) == (favor.by is :player) and result.abs() == favor.deed.worth
@@ -61,7 +71,12 @@ pub fn Meaning.points(self) -> Int {
 
   claim if self is :fibs(_) | :harps_on(_) { result == -1 }
   claim if self is :bears_grudge { result == -2 }
-  claim if self is not (:hints(_) | :calls_in(_) | :fibs(_) | :harps_on(_) | :bears_grudge) {
+  claim if self is not (:hints(_)
+      | :reassures(_)
+      | :calls_in(_)
+      | :fibs(_)
+      | :harps_on(_)
+      | :bears_grudge) {
     result == 0
   }
 
@@ -72,6 +87,7 @@ pub fn Meaning.points_on(self, ground: Ground) -> Int {
   // All of a meaning's points go to the one question that it bears on.
   claim result == match self {
     :hints(hint) | :fibs(hint) => if ground == hint.reason.ground { @points() } else { 0 }
+    :reassures(excuse) => if ground == excuse.reason.ground { @points() } else { 0 }
     else => if ground is :debt { @points() } else { 0 }
   }
 

@@ -1,6 +1,6 @@
 // A lane, a ledger and the meanings that the tests share.
 import ./favors { Deed, Favor, Ledger }
-import ./hints { Hint, Reason }
+import ./hints { Excuse, Hint, Reason }
 import ./lane { Lane, Load, Side, Tractor }
 import ./meanings { Ending, Meaning }
 
@@ -31,6 +31,13 @@ pub fn his_meanings() -> List<Meaning> {
   for about in Side.all {
     for reason in Reason.all {
       for load in Load.all { all.push(:hints(Hint { about, reason, load, weight: 1 })) }
+    }
+  }
+
+  for reason in Reason.all {
+    for load in Load.all {
+      excuse = Excuse.of(Hint { about: :player, reason, load, weight: 1 }) else continue
+      all.push(:reassures(excuse))
     }
   }
 

@@ -1,7 +1,7 @@
 // Reprints a conversation with the blunt meaning under every line. A translation is made from the
 // line's own meaning and nothing else, so that hindsight can't change it.
 import ./favors { Favor }
-import ./hints { Hint }
+import ./hints { Excuse, Hint }
 import ./lane { Side, Weather }
 import ./meanings { Ending, Meaning }
 import ./meeting { Line }
@@ -24,6 +24,7 @@ fn with_translation(line: Line) -> Text {
 fn blunt(speaker: Side, meaning: Meaning) -> Text {
   match meaning {
     :hints(hint) => spelled_out(speaker, hint)
+    :reassures(excuse) => "I don't care {dismissed(excuse)}."
     :calls_in(favor) => "{debt(speaker, favor)}."
     :nothing => if speaker is :player { "I am making a noise." } else { "So am I." }
     :repeats(hint) => "As has been mentioned: {spelled_out(speaker, hint)}"
@@ -73,6 +74,19 @@ fn spelled_out(speaker: Side, hint: Hint) -> Text {
     :blind => "{i} can't reverse all that way in bad light."
     :clumsy => "{im} no good at reversing."
     :skilled => "{im} the better reverser, so it falls to {me}."
+  }
+}
+
+fn dismissed(excuse: Excuse) -> Text {
+  match excuse.reason {
+    :restless | :threatened | :awkward => "about your {excuse.load.noun}"
+    :exposed => "that you have no cab"
+    :busy => "where you have to be"
+    :far_gate => "how far back your gate is"
+    :uphill => "about your hill"
+    :blind => "about your bad light"
+    :clumsy => "how badly you reverse"
+    :idle | :basking | :nimble | :near_gate | :skilled => panic("not an excuse")
   }
 }
 

@@ -107,6 +107,26 @@ test "every hint's translation names its farmer, reason, load and score, and no 
   }
 }
 
+test "a reassurance's translation names the trouble, and gives its points to the speaker" {
+  speaker = each(Side.all)
+  (reason, trouble) = each(
+    (Reason.restless, "about your geese"),
+    (Reason.threatened, "about your geese"),
+    (Reason.awkward, "about your geese"),
+    (Reason.exposed, "that you have no cab"),
+    (Reason.busy, "where you have to be"),
+    (Reason.far_gate, "how far back your gate is"),
+    (Reason.uphill, "about your hill"),
+    (Reason.blind, "about your bad light"),
+    (Reason.clumsy, "how badly you reverse"),
+  )
+  for weight in 1..=3 {
+    excuse = Hint { about: speaker.other(), reason, load: :geese, weight }
+    expect printed(speaker, :reassures(excuse))
+      == "= I don't care {trouble}. {score(telltale(reason).1, weight, speaker)}"
+  }
+}
+
 table deed_telltale(deed: Deed) -> Str {
   :april_reversal     => "April"
   :july_reversal      => "July"
@@ -136,9 +156,9 @@ test "the player's other meanings" {
   expect printed(:player, :offers) == "= I'll back up."
 }
 
-// He's proved to drop no other kind of hint.
-fn helps_him_and_fits_the_load(hint: Hint) -> Bool {
-  hint.helps() is :neighbor and match hint.reason {
+// He's proved to drop no other kind of hint, and no other kind of excuse counts for the player.
+fn fits_the_load(hint: Hint) -> Bool {
+  match hint.reason {
     :restless => hint.load.handling is :restless
     :awkward => hint.load.handling is :awkward
     :nimble => hint.load.handling is :nimble
@@ -154,7 +174,8 @@ const phrasebook: [u8] = embed "golden/phrasebook.txt"
 test "all that he can say is in the phrasebook, above what it means" {
   var entries = List<Text>()
   for meaning in samples.his_meanings() {
-    if meaning is :hints(hint) and not helps_him_and_fits_the_load(hint) { continue }
+    if meaning is :hints(hint) and (hint.helps() is :player or not fits_the_load(hint)) { continue }
+    if meaning is :reassures(excuse) and not fits_the_load(excuse) { continue }
 
     wordings = voice.phrasings(meaning).join("\n")
     entries.push_unique("{wordings}\n  = {blunt(:neighbor, meaning)}")

@@ -1,6 +1,6 @@
 // Puts what Thwaite means into the words that he actually says.
 import ./favors { Deed }
-import ./hints { Hint }
+import ./hints { Excuse, Hint }
 import ./lane { Load }
 import ./meanings { Ending, Meaning }
 
@@ -9,6 +9,7 @@ import ./meanings { Ending, Meaning }
 pub spec fn has_words_for(meaning: Meaning) -> Bool {
   match meaning {
     :hints(hint) => (hint.about is :neighbor) == hint.reason.excuses
+    :reassures(excuse) => excuse.about is :player
     :calls_in(favor) => favor.by is :neighbor
     :nothing | :stands_firm | :bears_grudge | :stalls | :ends(_) => true
     :repeats(_) | :fibs(_) | :harps_on(_) | :waits | :demands | :offers => false
@@ -28,6 +29,7 @@ pub fn say(meaning: Meaning, turn: Size) -> Text {
 pub fn phrasings(meaning: Meaning) -> List<Text> {
   match meaning {
     :hints(hint) => hinting(hint)
+    :reassures(excuse) => [soothing(excuse)]
     :calls_in(favor) => [reminiscing(favor.deed)]
     :nothing => ["Ah.", "Mm.", "So they say.", "There's that.", "Happen."]
     :stands_firm => ["Now then.", "Well, here we are.", "Fancy.", "They don't get any wider."]
@@ -109,6 +111,21 @@ fn of_the_sky(load: Load) -> Text {
     some(:heat) => "It gets warm between these hedges. I dare say the {load.noun} won't mind."
     some(:cold) => "There's a nip in the air. You notice it more, I believe, if you're {load.noun}."
     else => "Bit of a breeze. I set off with more {load.noun} than this."
+  }
+}
+
+fn soothing(excuse: Excuse) -> Text {
+  noun = excuse.load.noun
+  match excuse.reason {
+    :restless | :threatened => "It's wonderful what {noun} will put up with."
+    :awkward => "There's nothing follows a tractor as nicely as {noun}."
+    :exposed => "It's given you a lovely color, all that fresh air."
+    :busy => "They're never on time themselves, these people."
+    :far_gate => "It's a pretty stretch, as far as the orchard. It's over too soon."
+    :uphill => "My mother always called that the flat bit."
+    :blind => "Your family always did have eyes like owls."
+    :clumsy => "It's a rare thing, modesty, in a driver of your class."
+    :idle | :basking | :nimble | :near_gate | :skilled => panic("not an excuse")
   }
 }
 

@@ -99,7 +99,7 @@ const cleared: List<Text> = [
   "I never had the neck for reversing.",
   "They still talk about your reversing, you know, at the county show.",
   "Your father could go backward through a keyhole.",
-]
+] + Load.all.map(load => "It's wonderful what {load.noun} will put up with.")
 
 test "every sentence of his is a plain statement, or has been read and cleared" {
   sentences = Set.of(his_meanings().flat_map(phrasings).flat_map(sentences_of)).keys()

@@ -167,3 +167,60 @@ I had a mirror on this side once. Not that it was any use in a mist.
 
 I never had the neck for reversing.
   = I'm no good at reversing.
+
+It's wonderful what lambs will put up with.
+  = I don't care about your lambs.
+
+It's wonderful what ewes will put up with.
+  = I don't care about your ewes.
+
+It's wonderful what milk will put up with.
+  = I don't care about your milk.
+
+It's wonderful what geese will put up with.
+  = I don't care about your geese.
+
+It's wonderful what hay will put up with.
+  = I don't care about your hay.
+
+It's wonderful what barley will put up with.
+  = I don't care about your barley.
+
+It's wonderful what straw will put up with.
+  = I don't care about your straw.
+
+It's wonderful what seed will put up with.
+  = I don't care about your seed.
+
+It's given you a lovely color, all that fresh air.
+  = I don't care that you have no cab.
+
+They're never on time themselves, these people.
+  = I don't care where you have to be.
+
+There's nothing follows a tractor as nicely as hay.
+  = I don't care about your hay.
+
+There's nothing follows a tractor as nicely as barley.
+  = I don't care about your barley.
+
+There's nothing follows a tractor as nicely as straw.
+  = I don't care about your straw.
+
+There's nothing follows a tractor as nicely as muck.
+  = I don't care about your muck.
+
+There's nothing follows a tractor as nicely as logs.
+  = I don't care about your logs.
+
+It's a pretty stretch, as far as the orchard. It's over too soon.
+  = I don't care how far back your gate is.
+
+My mother always called that the flat bit.
+  = I don't care about your hill.
+
+Your family always did have eyes like owls.
+  = I don't care about your bad light.
+
+It's a rare thing, modesty, in a driver of your class.
+  = I don't care how badly you reverse.
