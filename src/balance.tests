@@ -3,10 +3,10 @@ import random
 import ./favors { Favor, Ledger }
 import ./lane { Side, Weather }
 import ./meeting { Meeting }
-import ./remarks { Remark }
+import ./remarks { Reading, Remark, Trouble }
 import ./year { Year }
 
-fn remarks_to_hand(ledger: Ledger) -> List<Remark> {
+fn remarks_to_hand(ledger: Ledger) -> List<Reading> {
   var all: List<Remark> = [:hill, :cab, :reversing(:player, :hard), :reversing(:neighbor, :easy)]
   for weather in Weather.all { all.push(:weather(weather)) }
   for side in Side.all {
@@ -14,23 +14,30 @@ fn remarks_to_hand(ledger: Ledger) -> List<Remark> {
   }
 
   for deed in ledger.tally(:player).owed { all.push(:favor(Favor { deed, by: :player })) }
-  all
+  all.map(remark => Reading { remark })
+}
+
+// They come last, so that a careful player keeps them while a hint would do as well.
+fn reassurances() -> List<Reading> {
+  troubles: List<Trouble> = [:load, :gate, :hill, :cab, :time, :weather(:fog)]
+  troubles.map(trouble => Reading { remark: :small_talk, trouble })
 }
 
 // Gives way on the free day, makes the strongest point first, and keeps favors until they're
 // needed.
-fn careful(talk: Meeting, ledger: Ledger) -> Remark {
-  if talk.mind.lane.player.errand is none { return :offer }
+fn careful(talk: Meeting, ledger: Ledger) -> Reading {
+  if talk.mind.lane.player.errand is none { return Reading { remark: :offer } }
 
   needs_favor = talk.mind.lead() <= -5 or (talk.remarks_left <= 2 and talk.mind.lead() <= 0)
-  remarks_to_hand(ledger)
-      .filter(remark => needs_favor or remark is not :favor(_))
-      .max_by(remark => talk.mind.interpret(remark, ledger).points())
-    else :silence
+  answers = reassurances().filter(reading => talk.mind.hear(reading, ledger) is :reassures(_))
+  (remarks_to_hand(ledger) + answers)
+      .filter(reading => needs_favor or reading.remark is not :favor(_))
+      .max_by(reading => talk.mind.hear(reading, ledger).points())
+    else Reading { remark: :silence }
 }
 
 // Returns how many of 200 years ended with 0, 1, 2 and 3 appointments kept.
-fn results(choose: fn(Meeting, Ledger) -> Remark) -> List<Int> {
+fn results(choose: fn(Meeting, Ledger) -> Reading) -> List<Int> {
   var years = List.filled(4, 0)
   for seed in 0..200 {
     var game = Year.new(u32(seed))
@@ -52,6 +59,7 @@ test "a careful player usually keeps most appointments, but not always all" {
 
 test "a player who says whatever comes to mind usually keeps none" {
   var rng = random.new(1)
-  years = results((_, ledger) => rng.choice(remarks_to_hand(ledger)) else :silence)
+  years =
+    results((_, ledger) => rng.choice(remarks_to_hand(ledger)) else Reading { remark: :silence })
   expect years[0] > 100 and years[3] < 5
 }

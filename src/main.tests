@@ -376,10 +376,29 @@ test "an empty trailer is the load of whoever it's said to belong to" with scena
 
 test "he doesn't give way with his milk still to mention" with scenarios {
   with_game(() => {
-    said = "How's the calf?\nDeep ditch.\nI have quite a load on.\nMuddy underfoot.\n"
-    output = run_command("--seed 2074", input: said).stdout
+    // The first two remarks use up his reassurances.
+    said = [
+      "I mustn't be late.",
+      "I have quite a load on.",
+      "Frost tonight.",
+      "Deep ditch.",
+      "How's the chimney?",
+      "Steep hill.",
+    ]
+    output = run_command("--seed 1808", input: said.join("\n")).stdout
     expect not output.contains("Thwaite backs up")
     expect output.contains("= My milk won't wait. I'm in more of a hurry. [hurry: 2 to him]")
     expect output.contains("In all, 4 to you.")
+  })
+}
+
+test "he reassures me where he once had to reach for his milk" with scenarios {
+  with_game(() => {
+    said = "How's the calf?\nDeep ditch.\nI have quite a load on.\nMuddy underfoot.\n"
+    output = run_command("--seed 2074", input: said).stdout
+    expect not output.contains("Thwaite backs up")
+    expect output.contains("= I don't care about your muck. [reversing: 2 to him]")
+    expect output.contains("= I don't care about your hill. [reversing: 3 to him]")
+    expect output.contains("In all, 2 to you.")
   })
 }

@@ -4,7 +4,7 @@ import ./hints { Ground, Reason }
 import ./lane { Lane, Side }
 import ./meanings { Ending, Meaning }
 import ./mind { Mind }
-import ./remarks { Remark }
+import ./remarks { Reading }
 import ./tactics
 import ./voice
 
@@ -96,12 +96,13 @@ pub fn Meeting.new(lane: Lane, is_wary: Bool, has_grudge: Bool, variety: u32) ->
 }
 
 // Adds two lines: the player's, and Thwaite's reply.
-pub fn Meeting.exchange(edit self, words: Str, remark: Remark, edit ledger: Ledger) {
+pub fn Meeting.exchange(edit self, words: Str, reading: Reading, edit ledger: Ledger) {
   require @ending is none and @remarks_left > 0
   claim @lines.size == (old self).lines.size + 2
 
   // The player's line keeps what he made of it then, and he goes by what his own line means.
-  claim @heard().meaning == (old self).mind.interpret(remark, old ledger)
+  spec meaning = (old self).mind.hear(reading, old ledger)
+  claim @heard().meaning == meaning
   claim @heard().words == words and @heard().speaker is :player and @reply().speaker is :neighbor
   claim is_in_his_words(@reply())
   claim @ending == if @reply().meaning is :ends(ending) { some(ending) } else { none }
@@ -117,16 +118,17 @@ pub fn Meeting.exchange(edit self, words: Str, remark: Remark, edit ledger: Ledg
   }
 
   // Every remark but small talk uses up time, and somebody backs up when it runs out.
-  claim @remarks_left == (old self).remarks_left - if remark is :small_talk { 0 } else { 1 }
+  claim @remarks_left == (old self).remarks_left - if meaning is :nothing { 0 } else { 1 }
   claim if @remarks_left == 0 { @ending is not none }
 
   // Nobody has to back up after getting the better of the argument.
+  spec remark = reading.remark
   claim if @ending is some(ending) and remark is not (:demand | :offer) {
     if ending.reverser is :neighbor { @mind.lead() > 0 } else { @mind.lead() <= 0 }
   }
 
   // Small talk changes nothing, and only a demand gives offense.
-  claim if remark is :small_talk { @ending is none and @mind == (old self).mind }
+  claim if meaning is :nothing { @ending is none and @mind == (old self).mind }
   claim (@ending == :is_offended) == (remark is :demand)
   claim if remark is :demand | :offer { @ending?.reverser == :player }
 
@@ -136,21 +138,21 @@ pub fn Meeting.exchange(edit self, words: Str, remark: Remark, edit ledger: Ledg
 
   // Otherwise the player backs up just when still 5 behind after the remark, or out of time and not
   // ahead.
-  spec lead = (old self).mind.lead() + (old self).mind.interpret(remark, old ledger).points()
-  claim if remark is not (:small_talk | :demand | :offer) {
+  spec lead = (old self).mind.lead() + meaning.points()
+  claim if meaning is not :nothing and remark is not (:demand | :offer) {
     (@ending == :prevails) == (lead <= -5 or (@remarks_left == 0 and lead <= 0))
   }
 
   // He never sits on while 5 behind. With time left, he doesn't give way while he has a hint that
   // would leave him less than 5 behind.
-  claim if @ending is none and remark is not :small_talk { @mind.lead() < 5 }
+  claim if @ending is none and meaning is not :nothing { @mind.lead() < 5 }
   claim if @ending == :gives_way and @remarks_left > 0 {
     every hint in hints.available(@mind.lane, :neighbor) {
       @mind.raised.has(hint) or lead + Meaning.hints(hint).points() >= 5
     }
   }
 
-  heard = @mind.interpret(remark, ledger)
+  heard = @mind.hear(reading, ledger)
   @record(Line { speaker: :player, words, meaning: heard }, edit ledger)
 
   reply = tactics.reply(@mind, ledger, heard, is_time_up: @remarks_left == 0)

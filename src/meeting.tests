@@ -1,11 +1,12 @@
 import random
 import ./favors
 import ./lane { Errand, Season }
+import ./remarks { Remark }
 import ./samples { july }
 
 fn play(said: [Remark], edit ledger: Ledger, has_grudge: Bool = false) -> Meeting {
   var meeting = Meeting.new(july, false, has_grudge, 0)
-  for remark in said { meeting.exchange("…", remark, edit ledger) }
+  for remark in said { meeting.exchange("…", Reading { remark }, edit ledger) }
   meeting
 }
 
@@ -36,9 +37,9 @@ test "a player who admires the day and then sits there backs up" {
 
 test "a favor that he has called in can't be called again, even at the next meeting" {
   var ledger = samples.ledger()
-  expect play([:weather(:rain)], edit ledger).lines[2].meaning == :calls_in(samples.ditch)
+  expect play([:favor(samples.ram)], edit ledger).lines[2].meaning == :calls_in(samples.ditch)
 
-  next = play([:weather(:rain), :favor(samples.ditch)], edit ledger)
+  next = play([:favor(samples.baler), :favor(samples.ditch)], edit ledger)
   expect next.lines[2].meaning is :hints(_)
   expect next.lines[3].meaning == :harps_on(samples.ditch)
 }
@@ -59,13 +60,13 @@ test "any conversation ends within eight remarks, and he only ever helps himself
   seed: u32,
   season: Season,
   errand: Errand?,
-  said: List<Remark>,
+  said: List<Reading>,
 ) {
   var rng = random.new(seed)
   var ledger = favors.draw(edit rng)
   var meeting = Meeting.new(lane.draw(edit rng, season, errand), false, false, seed)
-  for remark in said + List.filled(8, Remark.silence) {
-    if meeting.ending is none { meeting.exchange("…", remark, edit ledger) }
+  for reading in said + List.filled(8, Reading { remark: :silence }) {
+    if meeting.ending is none { meeting.exchange("…", reading, edit ledger) }
   }
 
   expect meeting.ending is not none

@@ -1,9 +1,11 @@
 // Thwaite's mind during one meeting: what he makes of a remark, and where he thinks they stand.
 import ./favors { Ledger }
-import ./hints { Hint }
-import ./lane { Lane }
+import ./hints { Excuse, Hint }
+import ./lane { Lane, Side }
 import ./meanings { Meaning }
-import ./remarks { Remark }
+import ./remarks { Reading, Remark, Trouble }
+
+const reassurances_each = 2
 
 pub data Mind {
   lane: Lane,
@@ -11,7 +13,9 @@ pub data Mind {
   hurry: Int = 0,
   reversing: Int = 0,
   debt: Int = 0,
-  raised: List<Hint> = [],  // A hint counts once in a meeting, whoever drops it.
+  raised: List<Hint> = [],      // A hint counts once in a meeting, whoever drops it.
+  last_excuse: Excuse? = none,  // It has counted, and there's been nothing but small talk since.
+  answered: List<Excuse> = [],
 }
 
 // Above zero, he thinks that the player has the better claim to the lane.
@@ -28,6 +32,41 @@ pub fn Mind.absorb(edit self, meaning: Meaning) {
   @reversing += meaning.points_on(:reversing)
   @debt += meaning.points_on(:debt)
   if meaning is :hints(hint) { @raised.push(hint) }
+  if meaning is :reassures(excuse) { @answered.push(excuse) }
+
+  match meaning {
+    :hints(hint) => @last_excuse = Excuse.of(hint)
+    :nothing => {}
+    else => @last_excuse = none
+  }
+}
+
+// Returns the excuse that this farmer could take back with his next remark.
+pub fn Mind.answerable_by(self, side: Side) -> Excuse? {
+  excuse = try @last_excuse
+  has_one_left = @answered.count(earlier => earlier.about != side) < reassurances_each
+  if excuse.about != side and has_one_left { excuse } else { none }
+}
+
+pub fn Mind.hear(self, reading: Reading, ledger: Ledger) -> Meaning {
+  if @answerable_by(:player) is some(excuse)
+      and reading.trouble is some(trouble)
+      and @is_trouble_of(trouble, excuse) {
+    return :reassures(excuse)
+  }
+
+  @interpret(reading.remark, ledger)
+}
+
+fn Mind.is_trouble_of(self, trouble: Trouble, excuse: Excuse) -> Bool {
+  match trouble {
+    :weather(weather) => hints.of_weather(@lane, weather) == excuse
+    :load => excuse.reason is :restless | :threatened | :awkward
+    :gate => excuse.reason is :far_gate
+    :hill => excuse.reason is :uphill
+    :cab => excuse.reason is :exposed
+    :time => excuse.reason is :busy
+  }
 }
 
 // Whether a hint is about the farmer and the topic that a remark was about.

@@ -23,6 +23,7 @@ fn reaction(heard: Meaning) -> Text {
       verdict = if hint.helps() is :player { "sucks his teeth" } else { "brightens" }
       "He {glance(hint)}, and {verdict}."
     }
+    :reassures(_) => "He is reassured, and there is nothing he can do about it."
     :calls_in(favor) if favor.by is :player => "He remembers. You can see it hurt."
     :calls_in(_) => "He is touched that you remember. It saves him bringing it up."
     :repeats(_) => "He nods, as at a hymn that they've already had."

@@ -1,5 +1,6 @@
 import ./hints
-import ./remarks { Remark }
+import ./lane { Lane, Tractor }
+import ./remarks { Reading, Remark }
 import ./samples { july }
 
 test "he sucks his teeth at a point against him, and brightens at one in his favor" {
@@ -9,11 +10,15 @@ test "he sucks his teeth at a point against him, and brightens at one in his fav
     == "He considers his own ewes, and brightens."
   expect reaction(:calls_in(samples.ram)).contains("hurt")
   expect reaction(:calls_in(samples.ditch)).contains("touched")
+  expect reaction(:reassures(hints.of_load(july, :neighbor))).starts_with("He is reassured")
 }
 
 test "his posture shows who is ahead, and the post van how long is left" {
+  // With no errand and no favor to call in, he runs short of answers.
   var ledger = samples.ledger()
-  var talk = Meeting.new(july, false, false, 0)
+  ledger.call_in(samples.ditch)
+  in_slippers = Lane { ..july, neighbor: Tractor { ..july.neighbor, errand: none } }
+  var talk = Meeting.new(in_slippers, false, false, 0)
   var moods = List<Text>()
   said: List<Remark> = [
     :load(:player),
@@ -25,7 +30,7 @@ test "his posture shows who is ahead, and the post van how long is left" {
     :cab,
   ]
   for remark in said {
-    talk.exchange("…", remark, edit ledger)
+    talk.exchange("…", Reading { remark }, edit ledger)
     moods.push("{talk.mind.lead()}: {mood(talk, talk.reply()).trim()}")
   }
 

@@ -23,6 +23,13 @@ pub type Remark =
   | silence
   | small_talk
 
+// A thing of Thwaite's that a line makes light of.
+pub type Trouble = weather(Weather) | load | gate | hill | cab | time
+
+// A line with a trouble is a reassurance if it answers his excuse, and otherwise just its remark.
+pub data Reading { remark: Remark, trouble: Trouble? = none }
+  where trouble is none or remark is not (:demand | :offer | :silence)
+
 // A line makes one remark. If it touches on several topics, the first of these is the one he hears.
 pub fn read(line: Str, lane: Lane, ledger: Ledger) -> Remark {
   // He never hears a favor that wasn't done, or takes one farmer's for the other's.

@@ -9,13 +9,14 @@ const decisive_lead = 5
 
 // `heard` is the meaning of the player's last line, which `mind` has already absorbed.
 pub fn reply(mind: Mind, ledger: Ledger, heard: Meaning, is_time_up: Bool) -> Meaning {
-  claim result is :hints(_) | :calls_in(_) | :nothing | :stalls | :ends(_)
+  claim result is :hints(_) | :reassures(_) | :calls_in(_) | :nothing | :stalls | :ends(_)
   claim if result is :calls_in(favor) { ledger.is_open(favor) and favor.by is :neighbor }
   claim if result is :hints(hint) {
     hints.is_true_of(hint, mind.lane) and hint.helps() is :neighbor
   }
 
   claim if result is :hints(hint) { mind.is_new(hint) }
+  claim if result is :reassures(excuse) { mind.answerable_by(:neighbor) == excuse }
 
   // He answers anything but small talk, and he doesn't just sit there if he's behind.
   claim (result is :nothing) == (heard is :nothing)
@@ -34,6 +35,15 @@ pub fn reply(mind: Mind, ledger: Ledger, heard: Meaning, is_time_up: Bool) -> Me
 
   if lead <= -decisive_lead { return :ends(:prevails) }
 
+  argument = argue(mind, ledger, heard)
+  excuse = mind.answerable_by(:neighbor) else return argument
+  is_telling = excuse.weight >= 2 and lead > 0
+  if is_telling or argument == :ends(:gives_way) { :reassures(excuse) } else { argument }
+}
+
+// What he does when he doesn't reassure.
+fn argue(mind: Mind, ledger: Ledger, heard: Meaning) -> Meaning {
+  lead = mind.lead()
   answer = best_answer(mind, ledger, heard) else {
     return if lead > 0 { :ends(:gives_way) } else { :stalls }
   }

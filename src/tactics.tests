@@ -1,12 +1,13 @@
 import random
 import ./favors
-import ./lane { Lane, Season, Tractor }
+import ./lane { Lane, Season, Side, Tractor }
 import ./samples { july }
 
 const in_slippers = Lane { ..july, neighbor: Tractor { ..july.neighbor, errand: none } }
 const about_rain: Meaning = :hints(hints.of_weather(july, :rain))
 const about_hay: Meaning = :hints(hints.of_load(july, :player))
 
+// He's given no excuse to take back here. `after_excuse` gives him one.
 fn answer(lead: Int, heard: Meaning, lane: Lane = july, is_time_up: Bool = false) -> Meaning {
   reply(Mind { lane, hurry: lead }, samples.ledger(), heard, is_time_up)
 }
@@ -89,4 +90,47 @@ test "if his favor wouldn't save him, he drops a hint that would, on the questio
 
 test "but he doesn't spend a favor that he's unwilling to, even to save himself" {
   expect answer(7, about_rain, in_slippers) == :ends(:gives_way)
+}
+
+// His mind just after the player's hint has counted, and left the player `lead` ahead.
+fn after_excuse(hint: hints.Hint, lead: Int, times_answered: Size = 0) -> Mind {
+  var mind = Mind { lane: july, debt: lead - Meaning.hints(hint).points() }
+  mind.answered = List.filled(times_answered, hints.make(july, :player, :busy))
+  mind.absorb(:hints(hint))
+  mind
+}
+
+fn reply_to(hint: hints.Hint, mind: Mind, is_time_up: Bool = false) -> Meaning {
+  reply(mind, samples.ledger(), :hints(hint), is_time_up)
+}
+
+test "he takes back an excuse worth 2 or more just when it leaves the player ahead" {
+  excuse = each(hints.of_weather(july, :rain), hints.of_load(july, :player))
+  lead = each(-6..=6)
+  expect reply_to(excuse, after_excuse(excuse, lead, times_answered: each(0, 1)))
+    == if lead > 0 { :reassures(excuse) } else { answer(lead, :hints(excuse)) }
+}
+
+test "he takes back one worth 1 only if he would otherwise back up" {
+  clumsy = hints.make(july, :player, :clumsy)
+  expect reply_to(clumsy, after_excuse(clumsy, 2)) is :hints(_)
+  expect reply_to(clumsy, after_excuse(clumsy, 5)) == :calls_in(samples.ditch)
+
+  lead = each(-4..=5)
+  speechless = Mind { ..after_excuse(clumsy, lead), raised: hints.available(july, :neighbor) }
+  expect reply(speechless, Ledger.new(), :hints(clumsy), false)
+    == if lead > 0 { :reassures(clumsy) } else { :stalls }
+}
+
+test "he has no third reassurance, and none when time is up" {
+  excuse = hints.of_weather(july, :rain)
+  lead = each(1..=8)
+  expect reply_to(excuse, after_excuse(excuse, lead, times_answered: 2)) == answer(lead, about_rain)
+  expect reply_to(excuse, after_excuse(excuse, lead), is_time_up: true) == :ends(:gives_way)
+}
+
+test "he answers nothing but the player's own excuses" {
+  hint = hints.make(july, each(Side.all), each(hints.Reason.all))
+  is_answered = reply_to(hint, after_excuse(hint, 8)) is :reassures(_)
+  expect is_answered == (hint.about is :player and hint.helps() is :player)
 }

@@ -88,6 +88,14 @@ fn yards_to(gate: Str, scene: Str) -> Int {
 fn can_be_seen(meant: Str, scene: Str) -> Bool {
   (yours, some(rest)) = scene.cut_text("Thwaite has ") else panic("he isn't described")
   his = rest.cut_text("He owes you for").0
+  if meant.starts_with("= I don't care") {
+    if meant.contains("no cab") { return yours.contains("no cab") }
+    if meant.contains("your hill") { return yours.contains("steep hill") }
+    if meant.contains("how far") { return yards_to("orchard", yours) >= 100 }
+    if meant.contains("bad light") { return yards_to("orchard", yours) > yards_to("chapel", his) }
+    return noun_after(meant, "about your ").map(noun => yours.contains(noun)) else true
+  }
+
   if meant.contains("no cab") { return his.contains("no cab") }
   if meant.contains("that hill") { return his.contains("steep hill") }
   if meant.contains("somewhere to be") { return his.contains("a tie") }

@@ -2,14 +2,16 @@ import ./favors { Deed }
 import ./hints { Reason }
 import ./lane { Load }
 import ./meeting { Meeting }
+import ./remarks { Reading }
 import ./samples { july }
 import ./voice
 
 test "every line has its translation under it, and the scores add up to his reckoning" {
   var ledger = samples.ledger()
   var talk = Meeting.new(july, false, false, 0)
-  talk.exchange("Looks like rain.", :weather(:rain), edit ledger)
-  talk.exchange("After you.", :offer, edit ledger)
+  talk.exchange("Looks like rain.", Reading { remark: :weather(:rain) }, edit ledger)
+  talk.exchange("How's the ram?", Reading { remark: :favor(samples.ram) }, edit ledger)
+  talk.exchange("After you.", Reading { remark: :offer }, edit ledger)
   expect reprint(talk.lines).lines() == [
     `Thwaite: "Now then."`,
     `       = I am not backing up.`,
@@ -18,6 +20,12 @@ test "every line has its translation under it, and the scores add up to his reck
     `       = My hay will suffer in the rain. I'm in more of a hurry.`,
     `         [hurry: 3 to you]`,
     "",
+    `Thwaite: "It's wonderful what hay will put up with."`,
+    `       = I don't care about your hay. [hurry: 3 to him]`,
+    "",
+    `    You: "How's the ram?"`,
+    `       = You owe me for the loan of the ram. [debt: 2 to you]`,
+    "",
     `Thwaite: "That ditch has grown over nicely. You'd hardly know you'd been in`,
     `         it."`,
     `       = You owe me for the tow out of the ditch. [debt: 3 to him]`,
@@ -25,11 +33,11 @@ test "every line has its translation under it, and the scores add up to his reck
     `    You: "After you."`,
     `       = I'll back up.`,
     "",
-    `Thwaite: "Well, there was no need for that."`,
-    `       = You didn't have to, and now I owe you. Blast.`,
+    `Thwaite: "They say the orchard's worth a look, this time of year."`,
+    `       = You haven't made your case. Back you go.`,
   ]
   expect reckoning(talk.mind)
-    == "His reckoning: hurry 3 to you, reversing level, debt 3 to him. In all, level."
+    == "His reckoning: hurry level, reversing level, debt 1 to him. In all, 1 to him."
 }
 
 test "a translation is in the speaker's own person" {

@@ -4,7 +4,7 @@ import ./favors { Deed, Favor, Ledger }
 import ./lane { Errand, Lane, Season, Side }
 import ./meanings { Ending }
 import ./meeting { Line, Meeting, times_called, times_counted }
-import ./remarks { Remark }
+import ./remarks { Reading }
 
 pub data Outcome {
   errand: Errand?,
@@ -71,13 +71,13 @@ fn meeting_after(outcomes: [Outcome], scene: Lane, seed: u32) -> Meeting {
 pub fn Year.is_over(self) -> Bool { @outcomes.size == @lanes.size }
 
 // Adds the player's line and Thwaite's reply to the meeting that's going on.
-pub fn Year.exchange(edit self, words: Str, remark: Remark) {
+pub fn Year.exchange(edit self, words: Str, reading: Reading) {
   require @meeting.ending is none
   claim @meeting.lines.size == (old self).meeting.lines.size + 2 and @meeting.heard().words == words
-  claim @meeting.heard().meaning == (old self).meeting.mind.interpret(remark, (old self).ledger)
+  claim @meeting.heard().meaning == (old self).meeting.mind.hear(reading, (old self).ledger)
   claim identical(@ledger.doers, (old self).ledger.doers) and @outcomes == (old self).outcomes
 
-  @meeting.exchange(words, remark, edit @ledger)
+  @meeting.exchange(words, reading, edit @ledger)
 }
 
 table reversal(season: Season) -> Deed {

@@ -1,7 +1,9 @@
+import ./remarks { Remark }
+
 // Plays the next meeting, and offers to back up if the remarks don't finish it.
 fn Year.meet(edit self, said: [Remark]) -> Meeting {
   for remark in said + [:offer] {
-    if @meeting.ending is none { @exchange("…", remark) }
+    if @meeting.ending is none { @exchange("…", Reading { remark }) }
   }
 
   talk = @meeting
@@ -29,6 +31,12 @@ test "backing up when beaten earns nothing" (seed: u32) {
   var game = Year.new(seed)
   _ = game.meet([:weather(:fine)])
   expect game.ledger.find(:april_reversal) is none
+}
+
+test "a bluff that he has reassured me about still makes him wary" {
+  var game = Year.new(7)
+  expect game.meet([:hurry(:player)]).lines[2].meaning is :reassures(_)
+  expect game.outcomes[0].has_bluffed and game.meeting.mind.is_wary
 }
 
 test "asking outright isn't forgiven all year" (seed: u32) {
