@@ -65,6 +65,12 @@ pub fn Sentence.runs_on(self) -> Bool { @text.starts_with(",") }
 // All of the sentence's words as one clause, with its conjunctions and fillers left in.
 pub fn Sentence.whole(self) -> Clause { of_words(words_of(@text)) }
 
+// Rewords each clause, and drops any that's left with no words.
+pub fn Sentence.with_each(self, reworded: fn(Clause) -> Clause) -> Sentence {
+  clauses = @clauses.map(clause => Clause { ..reworded(clause), conjunction: clause.conjunction })
+  Sentence { text: @text, clauses: clauses.filter(clause => not clause.is_empty()) }
+}
+
 fn pattern(phrase: Str) -> Text {
   trimmed = phrase.trim()
   if trimmed.strip_suffix("*") is some(stem) { " {stem}" } else { " {trimmed} " }

@@ -1,0 +1,61 @@
+// Spots the kind words that make light of a trouble, as in "Never mind the hill".
+import ./clauses { Clause, Sentence }
+
+// The "I" of "I wouldn't worry" goes with it, so that it isn't taken for anybody's claim to a
+// thing.
+const soothing = """
+  never mind, dont worry, do not worry, dont you worry, i wouldnt worry, i would not worry,
+  i shouldnt worry, wouldnt worry, would not worry, id not worry, shouldnt worry, neednt worry,
+  no need to worry, not to worry, will keep, will be fine, will be all right, is nothing,
+  are nothing
+  """
+
+// Returns what's left of the line once its kind words are taken out, or none if it has none.
+pub fn remainder(line: Str) -> List<Sentence>? {
+  sentences = clauses.sentences(spelled_out(line))
+  if not sentences.any(sentence => sentence.clauses.any(is_kind)) { return none }
+
+  sentences.map(sentence => sentence.with_each(clause => if is_kind(clause) {
+    clause.without(kind_words(clause))
+  } else {
+    clause
+  }))
+}
+
+// A clause has no apostrophes, so it couldn't tell "the hill's nothing" from "the hills".
+const contractions = [
+  ("’", "'"),
+  ("'ll ", " will "),
+  ("'s ", " is "),
+  ("'re ", " are "),
+  ("alright", "all right"),
+  ("itll ", "it will "),
+  ("theyll ", "they will "),
+  ("youll ", "you will "),
+  ("thatll ", "that will "),
+  ("its nothing", "it is nothing"),
+  ("thats nothing", "that is nothing"),
+]
+
+fn spelled_out(line: Str) -> Text {
+  var text = line.lower_ascii()
+  for (short, long) in contractions { text = text.replace(short, long) }
+  text
+}
+
+// "I can wait" is no kindness. It says that I have time to spare.
+fn kind_words(clause: Clause) -> Text {
+  if clause.has("i can wait") { soothing } else { "{soothing}, can wait" }
+}
+
+// These deny nothing that follows them, as in "Having no cab is nothing".
+const not_denials = "no cab, no roof, not having, no doubt, dont doubt, no your, no the, no that"
+
+fn is_kind(clause: Clause) -> Bool {
+  words = kind_words(clause)
+  lead = clause.before(words)?.without(not_denials) else return false
+  is_denied = lead.is_negative()
+    or lead.has("doubt, deny, nothing, none, nobody, neither, nor")
+    or clause.after(words)?.starts_with("no longer, no more") == true
+  not is_denied
+}
