@@ -2,7 +2,7 @@
 import ./remarks { Remark }
 import ./samples
 
-fn heard(line: Str) -> Remark { remarks.read(line, samples.july, samples.ledger()) }
+fn heard(line: Str) -> Remark { remarks.read(line, samples.july, samples.ledger()).remark }
 
 const ways_to_move = [
   "reverse",

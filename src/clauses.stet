@@ -241,3 +241,35 @@ pub fn Clause.subject(self, vocabulary: Str) -> Side? {
     try lead.text.words().list().last_where(word => doer(word) is not none or determiners.has(word))
   )
 }
+
+// Whether one of the openers starts the name of the thing that matches, as in "my old trailer".
+pub fn Clause.is_led_by(self, openers: [Str], vocabulary: Str) -> Bool {
+  words = words_of(@text)
+  var at = 0
+  for name in words.split_where(starts_a_name) {
+    if at > 0 and openers.has(words[at - 1]) and of_words(name).has(vocabulary) { return true }
+    at += name.size + 1
+  }
+
+  false
+}
+
+fn starts_a_name(word: Str) -> Bool { person(word) is not none or determiners.has(word) }
+
+// What can come between "I" and a thing that I have, or am in.
+const links = [
+  "am", "have", "havent", "got", "be", "will", "wont", "must", "mustnt", "cant", "not", "no", "a",
+  "an", "the", "any", "in", "on", "at", "to", "up", "for", "of", "with", "off", "going", "running",
+  "such", "quite", "rather", "only", "bit", "long", "fair", "big", "steep",
+]
+
+// Like `stated_owner`, but it goes only by words that are attached to the thing, so the gate is
+// nobody's in "I'm sure the gate is near" or "My father knew the gate".
+pub fn Clause.possessor(self, vocabulary: Str) -> Side? {
+  lead = words_of((try @before(vocabulary)).text)
+  if lead.last_where(starts_a_name) == "your" { return :neighbor }
+  if lead.last_where(word => not links.has(word)) is some("i" | "im" | "ive") { return :player }
+  if @is_led_by(["my"], vocabulary) { return :player }
+  if @has("of yours, behind you") { return :neighbor }
+  if @has("of mine, is mine, behind me, me being, ive got ., i have .") { :player } else { none }
+}

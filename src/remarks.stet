@@ -3,6 +3,7 @@ import ./bluntness
 import ./clauses { Clause, Sentence }
 import ./commands
 import ./favors { Deed, Favor, Ledger }
+import ./kindness
 import ./lane { Lane, Load, Side, Weather }
 import ./reminders
 
@@ -31,23 +32,31 @@ pub data Reading { remark: Remark, trouble: Trouble? = none }
   where trouble is none or remark is not (:demand | :offer | :silence)
 
 // A line makes one remark. If it touches on several topics, the first of these is the one he hears.
-pub fn read(line: Str, lane: Lane, ledger: Ledger) -> Remark {
+pub fn read(line: Str, lane: Lane, ledger: Ledger) -> Reading {
   // He never hears a favor that wasn't done, or takes one farmer's for the other's.
-  claim if result is :favor(favor) { ledger.doers.get(favor.deed) == favor.by }
+  claim if result.remark is :favor(favor) { ledger.doers.get(favor.deed) == favor.by }
 
-  if line is "..." | "…" or commands.bare(line) == "wait" { return :silence }
+  if line is "..." | "…" or commands.bare(line) == "wait" { return Reading { remark: :silence } }
 
   own = bluntness.own_sentences(line)
-  if own.any(bluntness.is_demand) { return :demand }
-  if bluntness.has_offer(own) { return :offer }
+  if own.any(bluntness.is_demand) { return Reading { remark: :demand } }
+  if bluntness.has_offer(own) { return Reading { remark: :offer } }
 
   sentences = clauses.sentences(line)
   said = sentences.flat_map(sentence => sentence.clauses)
-  named_favor(said, ledger)
-    else first_amid(
-      sentences,
-      (earlier, clause, _) => day_after_praise(earlier, clause) else weather(clause, lane),
-    )
+  if named_favor(said, ledger) is some(remark) { return Reading { remark } }
+
+  usual = lane_topic(sentences, said, lane) else any_favor(said, ledger) else :small_talk
+  rest = kindness.remainder(line) else return Reading { remark: usual }
+  read_kindly(rest, usual, lane, ledger)
+}
+
+// `said` is all the clauses of the sentences.
+fn lane_topic(sentences: [Sentence], said: [Clause], lane: Lane) -> Remark? {
+  first_amid(
+    sentences,
+    (earlier, clause, _) => day_after_praise(earlier, clause) else weather(clause, lane),
+  )
     else first_in(said, clause => gate(clause, said))
     else first_in(said, hill_or_cab)
     else first_amid(sentences, (_, clause, later) => load(clause, later, lane))
@@ -56,8 +65,6 @@ pub fn read(line: Str, lane: Lane, ledger: Ledger) -> Remark {
       (_, clause, later) => excepted_hurry(clause, later) else time(clause),
     )
     else first_in(said, reversing)
-    else any_favor(said, ledger)
-    else :small_talk
 }
 
 fn first_in(said: [Clause], topic: fn(Clause) -> Remark?) -> Remark? {
@@ -281,9 +288,11 @@ const hill_words = """
   hill*, uphill, downhill, slope*, steep, steeper, steepest, steepish, steeply, steepness, gradient
   """
 
+const cab_words = "cab, cabs, roof"
+
 fn hill_or_cab(clause: Clause) -> Remark? {
   if clause.has(hill_words) { return :hill }
-  if clause.has("cab, cabs, roof") { :cab } else { none }
+  if clause.has(cab_words) { :cab } else { none }
 }
 
 table load_words(load: Load) -> Str {
@@ -302,8 +311,12 @@ table load_words(load: Load) -> Str {
 
 const any_load = "load*, trailer*, tractor*, cargo, bales, haul*, carrying, heavy"
 
+fn loads_named(clause: Clause, lane: Lane) -> List<Side> {
+  Side.all.filter(side => clause.has(load_words(lane.tractor(side).load)))
+}
+
 fn load(clause: Clause, later: [Clause], lane: Lane) -> Remark? {
-  sides = Side.all.filter(side => clause.has(load_words(lane.tractor(side).load)))
+  sides = loads_named(clause, lane)
   if sides.is_empty() and not clause.has(any_load) { return none }
   if whose_is_empty(clause, later) is some(side) { return :load(side) }
   if sides is [side] { return :load(side) }
@@ -429,4 +442,70 @@ fn any_favor(said: [Clause], ledger: Ledger) -> Remark? {
   if Deed.all.any(deed => reminders.names(said, deed)) { return none }
 
   likeliest_favor(ledger, favor => favor.by == by)
+}
+
+// `rest` is the line without its kind words, since "can wait" doesn't make it about the time, nor
+// "will be fine" about the day. `usual` is the remark that he hears in the whole line.
+fn read_kindly(rest: [Sentence], usual: Remark, lane: Lane, ledger: Ledger) -> Reading {
+  said = rest.flat_map(sentence => sentence.clauses)
+  topic = lane_topic(rest, said, lane)
+  if topic is some(:weather(named)) {
+    heard = if usual is :weather(kind) { kind } else { named }
+
+    // What's left of "Never mind the sunshine" only looks like praise of the day.
+    trouble: Trouble = :weather(if named is :fine { heard } else { named })
+    return Reading { remark: :weather(heard), trouble }
+  }
+
+  (trouble, words) = likeliest_trouble(topic, lane)
+  naming = said.first_where(clause => clause.has(words))
+    else said.first_where(clause => clause.is_only("time"))
+  if naming is some(clause) {
+    is_his = not is_said_to_be_mine(trouble, words, clause, said, lane)
+    return Reading { remark: usual, trouble: if is_his { trouble } else { none } }
+  }
+
+  names_nothing = topic is none and any_favor(said, ledger) is none
+  Reading {
+    remark: if names_nothing and usual is :leisure(_) | :hurry(_) { :small_talk } else { usual },
+  }
+}
+
+// These only name his hurry in a line that has kind words.
+const his_hurry = "tie, smart, going anywhere, appointments, about time, what time"
+
+// Returns the trouble, and the words that would name it.
+fn likeliest_trouble(topic: Remark?, lane: Lane) -> (Trouble, Text) {
+  match topic {
+    some(:gate(_, _)) => (:gate, gate_words)
+    some(:hill) => (:hill, hill_words)
+    some(:cab) => (:cab, cab_words)
+    some(:load(_)) =>
+      (:load, "{any_load}, {load_words(lane.player.load)}, {load_words(lane.neighbor.load)}")
+    else => (:time, "{haste}, {idleness}, {engagement}, {his_hurry}")
+  }
+}
+
+const claiming = "my, mine, me, behind, it, is, that, the, one, i, mean"
+
+// `words` name the trouble in `clause`, which is one of the `line`'s.
+fn is_said_to_be_mine(
+  trouble: Trouble,
+  words: Str,
+  clause: Clause,
+  line: [Clause],
+  lane: Lane,
+) -> Bool {
+  named = match trouble {
+    :gate => gate_named_first(clause)
+    :load => if loads_named(clause, lane) is [side] { side } else { none }
+    else => none
+  }
+
+  if named == :player { return true }
+  if (clause.possessor(words) else named) is some(side) { return side is :player }
+
+  // There's only one hill, so "this hill" doesn't say whose.
+  (trouble is not :hill and clause.without(times_of_day).is_led_by(["this", "these"], words))
+    or line.any(other => other.has("my, mine, behind me") and other.is_only("{claiming}, {words}"))
 }

@@ -3,7 +3,7 @@ import ./lane { Tractor }
 import ./mind { Mind }
 import ./samples
 
-fn heard(line: Str) -> Remark { read(line, samples.july, samples.ledger()) }
+fn heard(line: Str) -> Remark { read(line, samples.july, samples.ledger()).remark }
 
 test "the weather" {
   expect heard("Looks like rain.") == :weather(:rain)
@@ -25,7 +25,7 @@ test "the weather" {
 
 // A fog can't be confused with anything that these lines name.
 fn heard_in_fog(line: Str) -> Remark {
-  read(line, Lane { ..samples.july, sky: :fog }, samples.ledger())
+  read(line, Lane { ..samples.july, sky: :fog }, samples.ledger()).remark
 }
 
 test "everyday weather" {
@@ -106,8 +106,8 @@ test "favors" {
 test "a vague reminder passes over a spent favor, but a named one doesn't" {
   var ledger = samples.ledger()
   ledger.call_in(samples.ram)
-  expect read("You owe me", samples.july, ledger) == :favor(samples.baler)
-  expect read("That ram", samples.july, ledger) == :favor(samples.ram)
+  expect read("You owe me", samples.july, ledger).remark == :favor(samples.baler)
+  expect read("That ram", samples.july, ledger).remark == :favor(samples.ram)
 }
 
 test "a line that brings up no favor calls none in" {
@@ -295,7 +295,7 @@ test "naming a season is a remark on today's weather" {
   lane = Lane { ..samples.july, sky: each(Weather.all) }
   season = each("spring", "summer", "autumn", "winter")
   line = each("It's been a dry _.", "_'s late.", "Roll on _time.", "We had real _s once.")
-  expect read(line.replace("_", season), lane, samples.ledger()) == :weather(lane.sky)
+  expect read(line.replace("_", season), lane, samples.ledger()).remark == :weather(lane.sky)
 }
 
 test "a word that only looks like weather isn't" {
@@ -557,7 +557,8 @@ test "he believes in my long way back just when it is one" (yards: u16) {
     neighbor: Tractor { ..samples.july.neighbor, yards_to_gate: 0 },
   }
 
-  meaning = Mind { lane }.interpret(read(far_off[0], lane, samples.ledger()), samples.ledger())
+  meaning =
+    Mind { lane }.interpret(read(far_off[0], lane, samples.ledger()).remark, samples.ledger())
   far_gate = hints.make(lane, :player, :far_gate)
   expect meaning
     == if lane.player.yards_to_gate >= 100 { :hints(far_gate) } else { :fibs(far_gate) }
@@ -619,7 +620,7 @@ test "any praise of the day is still that with a comma in it" {
 test "whatever the sky, and whatever else the line brings up" {
   lane = Lane { ..samples.july, sky: each(Weather.all) }
   frame = each("_.", "_, but I'm late.", "Handy gate, and _.", "Rain later. _.", "That ram. _.")
-  expected = read(frame.replace("_", "lovely day"), lane, samples.ledger())
+  expected = read(frame.replace("_", "lovely day"), lane, samples.ledger()).remark
   said = [
     "grand, the day",
     "good, this weather",
@@ -628,8 +629,9 @@ test "whatever the sky, and whatever else the line brings up" {
     "how lovely, this weather",
     "couldn't be nicer, the day",
   ]
-  expect said.filter(line => read(frame.replace("_", line), lane, samples.ledger()) != expected)
-    == []
+  expect said.filter(
+    line => read(frame.replace("_", line), lane, samples.ledger()).remark != expected
+  ) == []
 }
 
 test "but it takes nothing but praise, a comma, and nothing but the day" {
@@ -659,7 +661,7 @@ fn heard_with(line: Str, mine: Load, his: Load) -> Remark {
     neighbor: Tractor { ..samples.july.neighbor, load: his },
   }
 
-  read(line, lane, samples.ledger())
+  read(line, lane, samples.ledger()).remark
 }
 
 test "a trailer that's said to be empty is its owner's load, whatever either is hauling" (
@@ -714,4 +716,157 @@ test "what he hears in a debt, a load or a complaint doesn't go by the details" 
   expect heard("Can you lend me a rope?") == :favor(samples.ditch)
   expect heard("Your ewes can wait.") == :load(:neighbor)
   expect heard(each("You're in my way.", "I need to get past.")) == :small_talk
+}
+
+// I have the hay, and he has the ewes.
+fn reading(line: Str) -> Reading { read(line, samples.july, samples.ledger()) }
+
+const kind_frames = [
+  "Never mind _.",
+  "Don't worry about _.",
+  "I wouldn't worry about _.",
+  "I don't worry about _.",
+  "_ can wait.",
+  "_'ll keep.",
+  "_ will be fine.",
+  "_ will be fine today.",
+  "_ will be all right.",
+  "_'s nothing.",
+  "_? Never mind.",
+  "I'm quite sure _ will be fine.",
+  "I have no doubt that _ can wait.",
+  "If I were you I wouldn't worry about _.",
+  "If you ask me _ is nothing.",
+  "My father always said _ is nothing.",
+  "Never mind _ this morning.",
+  "Never mind _ my friend.",
+  "_ is nothing, mine is worse.",
+]
+
+test "kind words make light of the thing that they name, which is his unless I say so" {
+  (thing, trouble) = each(
+    ("ewes", Trouble.load),
+    ("trailer", Trouble.load),
+    ("gate", Trouble.gate),
+    ("chapel", Trouble.gate),
+    ("hill", Trouble.hill),
+    ("cab", Trouble.cab),
+    ("tie", Trouble.time),
+    ("appointment", Trouble.time),
+    ("time", Trouble.time),
+    ("heat", Trouble.weather(:heat)),
+    ("fog", Trouble.weather(:fog)),
+    ("weather", Trouble.weather(samples.july.sky)),
+  )
+  named = "{each("the", "your")} {thing}"
+  expect kind_frames.filter(frame => reading(frame.replace("_", named)).trouble != trouble) == []
+}
+
+test "a thing that I say is mine is no trouble of his" {
+  thing = each("trailer", "gate", "hill", "cab", "appointment", "ewes")
+  named = each("my _", "my poor old _", "that _ of mine", "the _ behind me").replace("_", thing)
+  expect kind_frames.filter(frame => reading(frame.replace("_", named)).trouble is not none) == []
+}
+
+test "however I say it" {
+  said = [
+    "Never mind the hay.",
+    "Never mind your hay.",
+    "The orchard gate is nothing.",
+    "This trailer will be fine.",
+    "The load I've got will keep.",
+    "Never mind the gate, mine I mean.",
+    "Never mind the hill, the one behind me.",
+    "Don't worry, it's a long way back to my gate.",
+    "Don't worry, I have a cab.",
+    "Don't worry I'm in no hurry.",
+    "Don't worry, I've got all day.",
+    "Never mind, I'm off to the bank.",
+    "Don't worry about me being late.",
+    "I'll be fine on the hill.",
+    "Never mind, I can wait.",
+  ]
+
+  expect said.filter(line => reading(line).trouble is not none) == []
+}
+
+test "other ways to make light of his trouble" {
+  (line, trouble) = each(
+    ("This hill is nothing.", Trouble.hill),
+    ("These ewes will be fine.", Trouble.load),
+    ("Your ewes will be fine all day.", Trouble.load),
+    ("I can wait, and your ewes will keep.", Trouble.load),
+    ("Your gate is nothing to my gate.", Trouble.gate),
+    ("Never mind, it's a long way back.", Trouble.gate),
+    ("Never mind that you've no cab.", Trouble.cab),
+    ("Don't worry, there's no hurry.", Trouble.time),
+    ("Don't worry, you won't be late.", Trouble.time),
+    ("Time is nothing.", Trouble.time),
+    ("You'll be fine in this weather.", Trouble.weather(:rain)),
+    ("Never mind the awful day.", Trouble.weather(:rain)),
+    ("Never mind the sunshine.", Trouble.weather(:rain)),
+    ("Don't worry, it's a lovely day.", Trouble.weather(:fine)),
+  )
+  expect reading(line).trouble == trouble
+}
+
+test "of two troubles, he hears the one that comes first in his order" {
+  in_order = ["the fog", "the gate", "the hill", "the ewes", "the tie"]
+  for at, first in in_order {
+    alone = reading("Never mind {first}.").trouble
+    for later in in_order[at + 1..] + ["what you owe me"] {
+      expect reading("Never mind {first}, or {later}.").trouble == alone
+      expect reading("Never mind {later}, or {first}.").trouble == alone
+    }
+  }
+}
+
+test "a demand, an offer or a named favor comes before a reassurance" {
+  (words, remark) = each(
+    ("back up", Remark.demand),
+    ("after you", Remark.offer),
+    ("how's the ram", Remark.favor(samples.ram)),
+  )
+  line = each("Never mind the hill, {words}.", "{words}. Your ewes can wait.")
+  expect reading(line) == Reading { remark }
+}
+
+test "kind words that name nothing are small talk" {
+  said = [
+    "Never mind.",
+    "They'll be fine.",
+    "It can wait.",
+    "They can wait.",
+    "You can wait.",
+    "That can wait a long time.",
+    "Never mind, next time.",
+    "The geese can wait.",
+    "It's nothing.",
+  ]
+
+  expect said.filter(line => reading(line) != Reading { remark: :small_talk }) == []
+}
+
+test "any other line makes the remark that it always did, in case it answers nothing" {
+  (line, remark) = each(
+    ("I can wait.", Remark.leisure(:player)),
+    ("Never mind, I can wait.", Remark.leisure(:player)),
+    ("I don't think it can wait.", Remark.hurry(:player)),
+    ("What you owe me can wait.", Remark.leisure(:player)),
+    ("Your appointment can wait.", Remark.leisure(:neighbor)),
+    ("Never mind the tie.", Remark.small_talk),
+    ("I wouldn't worry about the gate.", Remark.gate(:player, none)),
+    ("I wouldn't worry about reversing.", Remark.reversing(:player, :hard)),
+    ("It'll be fine today.", Remark.weather(:fine)),
+  )
+  expect heard(line) == remark
+}
+
+test "kind words never turn weather into small talk" {
+  frame = each(kind_frames)
+  vocabulary = Weather.all.map(kind => copy weather_words(kind)).join(",") + ",{any_weather}"
+  words = vocabulary.split(',')
+    .filter(phrase => not phrase.trim().ends_with("."))
+    .map(phrase => phrase.trim().replace("*", ""))
+  expect words.filter(word => heard(frame.replace("_", word)) is not :weather(_)) == []
 }

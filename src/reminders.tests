@@ -10,7 +10,7 @@ fn called_in(line: Str) -> Favor? {
     ledger.record(Favor { deed, by: if deed is :baler { :neighbor } else { :player } })
   }
 
-  if remarks.read(line, samples.july, ledger) is :favor(favor) { favor } else { none }
+  if remarks.read(line, samples.july, ledger).remark is :favor(favor) { favor } else { none }
 }
 
 fn spending(said: [Str]) -> List<Str> { said.filter(line => called_in(line) is not none) }
@@ -240,5 +240,6 @@ test "naming a favor that was never done doesn't spend another in its place" {
   }
 
   line = each("You owe me for _.", "I owe you for _.", "Remember _? That was a favor.")
-  expect remarks.read(line.replace("_", missing.title), samples.july, ledger) is not :favor(_)
+  expect remarks.read(line.replace("_", missing.title), samples.july, ledger).remark
+    is not :favor(_)
 }

@@ -78,7 +78,7 @@ fn play_meeting(edit year: Year, edit input: io.Reader) {
       some(:favors) => show(scenery.debts(year.ledger))
       none if line.is_empty() => {}
       none => {
-        year.exchange(line, remarks.Reading { remark: remarks.read(line, lane, year.ledger) })
+        year.exchange(line, remarks.read(line, lane, year.ledger))
         show("\n{narration.exchange(year.meeting)}")
       }
     }
