@@ -402,3 +402,175 @@ test "he reassures me where he once had to reach for his milk" with scenarios {
     expect output.contains("In all, 2 to you.")
   })
 }
+
+// Plays the lines. Returns the translation of each line after a greeting, whoever spoke it, and
+// checks that he's seen to be reassured just when I'm translated so.
+fn conversation(seed: Int, said: [Str]) -> List<Text> {
+  game = run_command("--seed {seed}", input: said.join("\n"))
+  expect game.exit_code == 0 and game.stderr == ""
+
+  lines = game.stdout.replace("\n         ", " ").lines()
+  meant = lines.filter_map(line => line.strip_prefix("       = ")).map(line => copy line)
+  expect lines.count(line => line == "He is reassured, and there is nothing he can do about it.")
+    == meant.count(line => line.starts_with("I don't care") and line.ends_with("to you]"))
+  meant.filter(line => line != "I am not backing up.")
+}
+
+test "the help shows how to reassure him" with scenarios {
+  with_game(() => {
+    row = "  reassurance    The hill is nothing.      Name his latest excuse. Only twice."
+    expect play("").contains("no rush.\n{row}\n  old favors")
+  })
+}
+
+test "I can answer two excuses, but not a hint about me or a third" with scenarios {
+  with_game(() => {
+    said = [
+      "Steep hill.",
+      "Never mind the dog.",
+      "Your lambs can wait.",
+      "Never mind the time.",
+      "Your lambs can wait.",
+    ]
+    expect conversation(1, said) == [
+      "I can't be expected to reverse up that hill. [reversing: 1 to you]",
+      "You could reverse in a moment, with only the dog. [reversing: 2 to him]",
+      "As has been mentioned: I could reverse in a moment, with only the dog.",
+      "My lambs won't wait. I'm in more of a hurry. [hurry: 2 to him]",
+      "I don't care about your lambs. [hurry: 2 to you]",
+      "I have somewhere to be. I'm in more of a hurry. [hurry: 2 to him]",
+      "I don't care where you have to be. [hurry: 2 to you]",
+      "My lambs will suffer in the cold. I'm in more of a hurry. [hurry: 1 to him]",
+      "As has been mentioned: Your lambs won't wait. You're in more of a hurry.",
+      "You're the better reverser, so it falls to you. [reversing: 1 to him]",
+    ]
+  })
+}
+
+test "small talk and commands don't lose me the chance to answer" with scenarios {
+  with_game(() => {
+    said = [
+      "...",
+      "They can wait.",
+      "Favors?",
+      "Never mind the cab.",
+      "The muck will be fine.",
+      "The hill is nothing.",
+    ]
+    expect conversation(2, said) == [
+      "I'm hoping that you'll crack.",
+      "I have no cab. I need to get home first. [hurry: 2 to him]",
+      "I am making a noise.",
+      "So am I.",
+      "I don't care that you have no cab. [hurry: 2 to you]",
+      "I can't reverse with the muck on. [reversing: 2 to him]",
+      "I don't care about your muck. [reversing: 2 to you]",
+      "I can't be expected to reverse up that hill. [reversing: 1 to him]",
+      "As has been mentioned: You can't be expected to reverse up that hill.",
+      "I can't reverse all that way in bad light. [reversing: 1 to him]",
+    ]
+  })
+}
+
+test "saying that I can wait is no reassurance, and then it's too late for one" with scenarios {
+  with_game(() => {
+    said = ["...", "I can wait.", "The straw will be fine."]
+    expect conversation(7, said) == [
+      "I'm hoping that you'll crack.",
+      "I can't reverse with the straw on. [reversing: 2 to him]",
+      "I have nothing better to do than reverse. [hurry: 2 to him]",
+      "I have somewhere to be. I'm in more of a hurry. [hurry: 2 to him]",
+      "As has been mentioned: You can't reverse with the straw on.",
+      "You haven't made your case. Back you go.",
+    ]
+  })
+}
+
+test "weather answers the excuse that it would raise, which doesn't count again" with scenarios {
+  with_game(() => {
+    said = ["...", "Never mind the rain.", "Looks like rain."]
+    expect conversation(18, said) == [
+      "I'm hoping that you'll crack.",
+      "My seed will suffer in the rain. I'm in more of a hurry. [hurry: 3 to him]",
+      "I don't care about your seed. [hurry: 3 to you]",
+      "I have no cab. I need to get home first. [hurry: 2 to him]",
+      "As has been mentioned: Your seed will suffer in the rain. You're in more of a hurry.",
+      "I have somewhere to be. I'm in more of a hurry. [hurry: 2 to him]",
+    ]
+  })
+}
+
+test "he takes back two of my excuses, and no more" with scenarios {
+  with_game(() => {
+    said = ["Muddy underfoot.", "Frost tonight.", "I have quite a load on."]
+    expect conversation(4, said) == [
+      "I can't be expected to reverse up that hill. [reversing: 3 to you]",
+      "I don't care about your hill. [reversing: 3 to him]",
+      "My lambs will suffer in the cold. I'm in more of a hurry. [hurry: 3 to you]",
+      "I don't care about your lambs. [hurry: 3 to him]",
+      "My lambs won't wait. I'm in more of a hurry. [hurry: 2 to you]",
+      "There's a gate right behind you. You could be in it by now. [reversing: 2 to him]",
+    ]
+  })
+}
+
+test "he takes back a small excuse to save himself" with scenarios {
+  with_game(() => {
+    said = ["Muddy underfoot.", "That's a fine load.", "I like the orchard gate."]
+    expect conversation(190, said) == [
+      "I can't be expected to reverse up that hill. [reversing: 3 to you]",
+      "I don't care about your hill. [reversing: 3 to him]",
+      "You could reverse in a moment, with only the dog. [reversing: 2 to you]",
+      "You're the better reverser, so it falls to you. [reversing: 1 to him]",
+      "My gate is too far back to reverse to. [reversing: 1 to you]",
+      "I don't care how far back your gate is. [reversing: 1 to him]",
+    ]
+  })
+}
+
+test "my eighth remark can be a reassurance" with scenarios {
+  with_game(() => {
+    said = [
+      "You're good at reversing.",
+      "The muck will be fine.",
+      "You're in no rush.",
+      "Bit of a breeze.",
+      "I like the orchard gate.",
+      "I have quite a load on.",
+      "I'm bad at reversing.",
+      "I wouldn't worry about the gate.",
+    ]
+    expect conversation(2, said) == [
+      "You're the better reverser, so it falls to you. [reversing: 1 to you]",
+      "I can't reverse with the muck on. [reversing: 2 to him]",
+      "I don't care about your muck. [reversing: 2 to you]",
+      "I can't be expected to reverse up that hill. [reversing: 1 to him]",
+      "You have nothing better to do than reverse. [hurry: 2 to you]",
+      "I have no cab. I need to get home first. [hurry: 2 to him]",
+      "My straw will suffer in the wind. I'm in more of a hurry. [hurry: 1 to you]",
+      "I can't reverse all that way in bad light. [reversing: 1 to him]",
+      "My gate is too far back to reverse to. [reversing: 1 to you]",
+      "You're the better reverser, so it falls to you. [reversing: 1 to him]",
+      "I can't reverse with the straw on. [reversing: 2 to you]",
+      "I don't care about your straw. [reversing: 2 to him]",
+      "I'm no good at reversing. [reversing: 1 to you]",
+      "My gate is too far back to reverse to. [reversing: 1 to him]",
+      "I don't care how far back your gate is. [reversing: 1 to you]",
+      "You win, damn you. I'll back up.",
+    ]
+  })
+}
+
+test "a bluff that he takes back still makes him wary" with scenarios {
+  with_game(() => {
+    said = ["I mustn't be late.", "After you.", "", "I mustn't be late."]
+    expect conversation(7, said) == [
+      "I have somewhere to be. I'm in more of a hurry. [hurry: 2 to you]",
+      "I don't care where you have to be. [hurry: 2 to him]",
+      "I'll back up.",
+      "You didn't have to, and now I owe you. Blast.",
+      "I hope you're fool enough to believe this: I have somewhere to be. I'm in more of a hurry. [hurry: 1 to him]",
+      "I have no cab. I need to get home first. [hurry: 2 to him]",
+    ]
+  })
+}

@@ -20,6 +20,7 @@ const help = """
     loads          That's a light load.      Yours or his.
     the lane       Handy, that chapel gate.  Also the hill, or a cab.
     the time       I mustn't be late.        Or ask if he's in no rush.
+    reassurance    The hill is nothing.      Name his latest excuse. Only twice.
     old favors     How's that ladder?        Any on the list, but only once.
     giving way     After you.                A favor, unless you were losing.
     silence        ...
