@@ -22,6 +22,14 @@ table Typed | words: Str                        | gists: Str {
   owed      | "One good turn deserves another." | "You owe me, raking up"
   owing     | "I owe you."                      | "I owe you, raking up"
   reversal  | "I backed up last time."          | "backing up in, a noise"
+  any_load  | "Never mind your load."           | "care about your, won't wait, You can't reverse with, You could reverse in"
+  any_gate  | "The gate is nothing."            | "care how far, Your gate is too far, right behind you"
+  any_hill  | "The hill's nothing."             | "care about your hill, that hill"
+  any_cab   | "Never mind the cab."             | "no cab"
+  any_tie   | "Never mind the tie."             | "care where, a noise"
+  any_rain  | "Never mind the rain."            | "care about your, in the rain, no cab"
+  any_fog   | "Don't worry about the fog."      | "bad light"
+  vague     | "It can wait."                    | "a noise"
   chat      | "How's the wife?"                 | "a noise"
   offer     | "After you."                      | "I'll back up"
   demand    | "Back up!"                        | "in a barn"
@@ -74,10 +82,46 @@ fn check_meeting(printed: Str) {
   expect live.contains("You back up handsomely") == last_word.contains("now I owe you")
   expect live.contains("He switches off") == last_word.contains("You asked")
 
+  check_reassurances(lines.filter(line => line.starts_with("= ")))
+
   scene = live.words().list().join(" ")
   for at, line in lines {
     if line.starts_with("Thwaite: ") { expect can_be_seen(lines[at + 1], scene) }
   }
+}
+
+// The translations take turns, and his comes first.
+fn check_reassurances(meant: [Text]) {
+  var used = [0, 0], previous = 0
+  for at, line in meant {
+    if line == "= I am making a noise." or line == "= So am I." { continue }
+
+    if line.starts_with("= I don't care") {
+      used[at % 2] += 1
+      excuse = meant[previous]
+      expect previous % 2 != at % 2 and answers(line, excuse)
+
+      (mine, its) = if at % 2 == 1 { ("to you]", "to him]") } else { ("to him]", "to you]") }
+      expect line.ends_with(mine) and after(line, "[")?.replace(mine, its) == after(excuse, "[")
+    }
+
+    previous = at
+  }
+
+  expect used[0] <= 2 and used[1] <= 2
+}
+
+// Whether the excuse is the speaker's own, has just counted, and is what the reassurance names.
+fn answers(reassurance: Str, excuse: Str) -> Bool {
+  if reassurance.contains("no cab") { return excuse.starts_with("= I have no cab") }
+  if reassurance.contains("have to be") { return excuse.starts_with("= I have somewhere") }
+  if reassurance.contains("your gate") { return excuse.starts_with("= My gate is too far") }
+  if reassurance.contains("your hill") { return excuse.starts_with("= I can't be expected") }
+  if reassurance.contains("bad light") { return excuse.starts_with("= I can't reverse all") }
+  if reassurance.contains("you reverse") { return excuse.starts_with("= I'm no good") }
+
+  noun = noun_after(reassurance, "about your ") else return false
+  excuse.starts_with("= My {noun} ") or excuse.starts_with("= I can't reverse with the {noun} ")
 }
 
 fn yards_to(gate: Str, scene: Str) -> Int {

@@ -42,3 +42,12 @@ long_line 'No hurry, ' 'you know, ' 'but for the vet' | "$PROGRAM" --seed 1 > ou
 grep -q 'He checks his watch' out
 long_line 'Empty, ' 'you know, ' 'your trailer' | "$PROGRAM" --seed 1 > out
 grep -q 'He considers his own lambs' out
+
+# A megabyte that reassures him about his lambs, or would if they weren't said to be mine.
+after_his_lambs() { { printf '...\n...\n'; long_line "$@"; } | "$PROGRAM" --seed 1 > out; }
+after_his_lambs 'Your lambs, ' "it'll keep, " 'never mind'
+grep -q "= I don't care about your lambs" out
+after_his_lambs 'Never mind ' 'my word ' 'my trailer'
+grep -q '= As has been mentioned: I could reverse in a moment' out
+after_his_lambs 'Never mind the trailer, ' 'my word, ' 'mine I mean'
+grep -q '= As has been mentioned: I could reverse in a moment' out
