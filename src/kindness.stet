@@ -9,10 +9,16 @@ const soothing = """
   no need to worry, not to worry, will keep, will be fine, will be all right, is nothing,
   are nothing
   """
+const any_kind_words = "{soothing}, can wait"
 
 // Returns what's left of the line once its kind words are taken out, or none if it has none.
 pub fn remainder(line: Str) -> List<Sentence>? {
-  sentences = clauses.sentences(spelled_out(line))
+  // Most lines have none, and this finds that out without splitting the line again.
+  text = spelled_out(line)
+  last_words = any_kind_words.split(',').filter_map(phrase => phrase.words().last())
+  if not last_words.any(word => text.contains(word)) { return none }
+
+  sentences = clauses.sentences(text)
   if not sentences.any(sentence => sentence.clauses.any(is_kind)) { return none }
 
   sentences.map(sentence => sentence.with_each(clause => if is_kind(clause) {
@@ -44,8 +50,8 @@ fn spelled_out(line: Str) -> Text {
 }
 
 // "I can wait" is no kindness. It says that I have time to spare.
-fn kind_words(clause: Clause) -> Text {
-  if clause.has("i can wait") { soothing } else { "{soothing}, can wait" }
+fn kind_words(clause: Clause) -> Str {
+  if clause.has("i can wait") { soothing } else { any_kind_words }
 }
 
 // These deny nothing that follows them, as in "Having no cab is nothing".
