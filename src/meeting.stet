@@ -1,6 +1,6 @@
 // One conversation in the lane, from the greeting until somebody backs up.
 import ./favors { Deed, Ledger }
-import ./hints { Ground, Reason }
+import ./hints { Excuse, Ground, Reason }
 import ./lane { Lane, Side }
 import ./meanings { Ending, Meaning }
 import ./mind { Mind }
@@ -52,6 +52,23 @@ pub type Meeting {
 
   claim every hint in @mind.raised { hint == hints.make(@mind.lane, hint.about, hint.reason) }
 
+  // The excuse that's open to an answer is the latest line that wasn't small talk.
+  claim @mind.last_excuse == open_excuse(@lines)
+
+  // No excuse is answered more often than it has counted, which is once at most.
+  claim every about: Side, reason: Reason {
+    is_open =
+      @mind.last_excuse is some(excuse) and excuse.about == about and excuse.reason == reason
+    times_answered(@lines, about, reason) + (if is_open { 1 } else { 0 })
+      <= times_counted(@lines, about, reason)
+  }
+
+  // Neither farmer answers more than two.
+  claim every side: Side {
+    reassurances(@lines, side) == @mind.answered.count(excuse => excuse.about != side)
+      and reassurances(@lines, side) <= 2
+  }
+
   // The player has eight remarks, not counting small talk.
   claim @remarks_left
     == 8 - @lines.count(line => line.speaker is :player and line.meaning is not :nothing)
@@ -60,6 +77,36 @@ pub spec fn times_counted(lines: [Line], about: Side, reason: Reason) -> Int {
   lines.count(
     line => line.meaning is :hints(hint) and hint.about == about and hint.reason == reason
   )
+}
+
+spec fn times_answered(lines: [Line], about: Side, reason: Reason) -> Int {
+  lines.count(
+    line => line.meaning is :reassures(excuse) and excuse.about == about and excuse.reason == reason
+  )
+}
+
+spec fn reassurances(lines: [Line], side: Side) -> Int {
+  lines.count(line => line.speaker == side and line.meaning is :reassures(_))
+}
+
+// The meaning of the latest line that wasn't small talk.
+spec fn last_point(lines: [Line]) -> Meaning {
+  line = lines.last() else return :nothing
+  if line.meaning is :nothing { last_point(lines[..lines.size - 1]) } else { line.meaning }
+}
+
+spec fn open_excuse(lines: [Line]) -> Excuse? {
+  if last_point(lines) is :hints(hint) { Excuse.of(hint) } else { none }
+}
+
+// Whether a line takes back just what the excuse before it gave to the other farmer.
+spec fn takes_back(line: Line, before: Meaning) -> Bool {
+  line.meaning is :reassures(excuse)
+    and before == :hints(excuse)
+    and excuse.about != line.speaker
+    and every ground: Ground {
+      line.meaning.points_on(ground) + before.points_on(ground) == 0
+    }
 }
 
 spec fn is_honest(line: Line, lane: Lane) -> Bool {
@@ -98,6 +145,7 @@ pub fn Meeting.new(lane: Lane, is_wary: Bool, has_grudge: Bool, variety: u32) ->
 // Adds two lines: the player's, and Thwaite's reply.
 pub fn Meeting.exchange(edit self, words: Str, reading: Reading, edit ledger: Ledger) {
   require @ending is none and @remarks_left > 0
+  proved require @mind.lead() < 5
   claim @lines.size == (old self).lines.size + 2
 
   // The player's line keeps what he made of it then, and he goes by what his own line means.
@@ -111,6 +159,18 @@ pub fn Meeting.exchange(edit self, words: Str, reading: Reading, edit ledger: Le
   claim if @heard().meaning is :repeats(hint) {
     times_counted((old self).lines, hint.about, hint.reason) == 1
   }
+
+  // A reassurance takes back just what the excuse before it gave.
+  claim if meaning is :reassures(_) { takes_back(@heard(), last_point((old self).lines)) }
+  claim if @reply().meaning is :reassures(_) { takes_back(@reply(), meaning) }
+
+  // The player can answer any excuse of his that has just counted, until two have been answered.
+  claim (meaning is :reassures(_))
+    == (open_excuse((old self).lines) is some(excuse)
+      and excuse.about is :neighbor
+      and reassurances((old self).lines, :player) < 2
+      and reading.trouble is some(trouble)
+      and mind.is_answered_by(excuse, trouble, @mind.lane))
 
   // Every call of a favor spends it, and a spent one can't be called, so no favor is called twice.
   claim every deed: Deed {
@@ -145,12 +205,23 @@ pub fn Meeting.exchange(edit self, words: Str, reading: Reading, edit ledger: Le
 
   // He never sits on while 5 behind. With time left, he doesn't give way while he has a hint that
   // would leave him less than 5 behind.
-  claim if @ending is none and meaning is not :nothing { @mind.lead() < 5 }
+  claim if @ending is none { @mind.lead() < 5 }
   claim if @ending == :gives_way and @remarks_left > 0 {
     every hint in hints.available(@mind.lane, :neighbor) {
       @mind.raised.has(hint) or lead + Meaning.hints(hint).points() >= 5
     }
   }
+
+  // Nor does he while he could answer an excuse. He always answers one that was worth 2 or more and
+  // left the player ahead, and never one that didn't leave the player ahead.
+  spec could_answer = (old self).remarks_left > 1
+    and reassurances((old self).lines, :neighbor) < 2
+    and meaning is :hints(said)
+    and said.about is :player
+    and said.helps() is :player
+  claim if could_answer { @ending != :gives_way }
+  claim if could_answer and meaning.points() >= 2 and lead > 0 { @reply().meaning is :reassures(_) }
+  claim if @reply().meaning is :reassures(_) { could_answer and lead > 0 }
 
   heard = @mind.hear(reading, ledger)
   @record(Line { speaker: :player, words, meaning: heard }, edit ledger)
@@ -169,6 +240,10 @@ pub fn Meeting.reply(self) -> read Line { @lines[@lines.size - 1] }
 fn Meeting.record(edit self, take line: Line, edit ledger: Ledger) {
   proved require if line.meaning is :calls_in(favor) { ledger.is_open(favor) }
   proved require if line.meaning is :hints(hint) { @mind.is_new(hint) }
+  proved require if line.meaning is :reassures(excuse) {
+    @mind.answerable_by(line.speaker) == excuse
+  }
+
   proved require if line.speaker is :neighbor {
     line.meaning is not :demands and line.meaning.points() <= 0 and is_honest(line, @mind.lane)
   }

@@ -48,7 +48,33 @@ pub fn Mind.answerable_by(self, side: Side) -> Excuse? {
   if excuse.about != side and has_one_left { excuse } else { none }
 }
 
+pub spec fn is_answered_by(excuse: Excuse, trouble: Trouble, lane: Lane) -> Bool {
+  is_its_weather = trouble is :weather(weather) and hints.of_weather(lane, weather) == excuse
+  is_its_weather or match excuse.reason {
+    :restless | :threatened | :awkward => trouble is :load
+    :exposed => trouble is :cab
+    :busy => trouble is :time
+    :far_gate => trouble is :gate
+    :uphill => trouble is :hill
+    else => false
+  }
+}
+
 pub fn Mind.hear(self, reading: Reading, ledger: Ledger) -> Meaning {
+  // It's a reassurance just when it names the trouble of an excuse that the player can answer.
+  claim (result is :reassures(_))
+    == (@answerable_by(:player) is some(excuse)
+      and reading.trouble is some(trouble)
+      and is_answered_by(excuse, trouble, @lane))
+  claim if result is :reassures(excuse) {
+    @answerable_by(:player) == excuse
+  } else {
+    result == @interpret(reading.remark, ledger)
+  }
+
+  // Weather is never small talk.
+  claim if reading.remark is :weather(_) { result is :hints(_) | :repeats(_) | :reassures(_) }
+
   if @answerable_by(:player) is some(excuse)
       and reading.trouble is some(trouble)
       and @is_trouble_of(trouble, excuse) {

@@ -36,6 +36,9 @@ pub fn read(line: Str, lane: Lane, ledger: Ledger) -> Reading {
   // He never hears a favor that wasn't done, or takes one farmer's for the other's.
   claim if result.remark is :favor(favor) { ledger.doers.get(favor.deed) == favor.by }
 
+  // Weather that he recognizes among kind words is still weather if it answers nothing.
+  claim if result.trouble is some(:weather(_)) { result.remark is :weather(_) }
+
   if line is "..." | "…" or commands.bare(line) == "wait" { return Reading { remark: :silence } }
 
   own = bluntness.own_sentences(line)
@@ -53,6 +56,8 @@ pub fn read(line: Str, lane: Lane, ledger: Ledger) -> Reading {
 
 // `said` is all the clauses of the sentences.
 fn lane_topic(sentences: [Sentence], said: [Clause], lane: Lane) -> Remark? {
+  claim result is not some(:favor(_))
+
   first_amid(
     sentences,
     (earlier, clause, _) => day_after_praise(earlier, clause) else weather(clause, lane),

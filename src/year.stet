@@ -31,6 +31,9 @@ pub unique type Year {
     times_called(@transcript(), deed) == if @ledger.spent.has(deed) { 1 } else { 0 }
   }
 
+  // Thwaite never sits on while 5 behind, so taking back the next excuse always saves him.
+  claim if @meeting.ending is none { @meeting.mind.lead() < 5 }
+
   // No line drops out of that count, or is revised, when one meeting gives way to the next.
   claim every method { continues(@transcript(), (old self).transcript()) }
 
