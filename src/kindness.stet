@@ -19,7 +19,9 @@ pub fn remainder(line: Str) -> List<Sentence>? {
   if not last_words.any(word => text.contains(word)) { return none }
 
   sentences = clauses.sentences(text)
-  if not sentences.any(sentence => sentence.clauses.any(is_kind)) { return none }
+  if not sentences.any(sentence => sentence.clauses.any(is_kind) and not is_disowned(sentence)) {
+    return none
+  }
 
   sentences.map(sentence => sentence.with_each(clause => if is_kind(clause) {
     clause.without(kind_words(clause))
@@ -64,4 +66,15 @@ fn is_kind(clause: Clause) -> Bool {
     or lead.has("doubt, deny, nothing, none, nobody, neither, nor")
     or clause.after(words)?.starts_with("no longer, no more") == true
   not is_denied
+}
+
+// The denial is a clause of its own in "I don't think, Thwaite, that they can wait". One that goes
+// on "so" is about something else.
+fn is_disowned(sentence: Sentence) -> Bool {
+  for at, clause in sentence.clauses {
+    if not clause.ends_with("think, say, saying, believe, suppose") or is_kind(clause) { continue }
+    if clause.is_negative() and sentence.clauses.get(at + 1)?.conjunction != "so" { return true }
+  }
+
+  false
 }

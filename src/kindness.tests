@@ -53,6 +53,8 @@ test "kind words that are denied aren't kind" {
     "I don't think the milk _.",
     "I wouldn't say that the milk _.",
     "I never said the milk _.",
+    "I don't think, Thwaite, that the milk _.",
+    "The milk _, I don't think.",
     "It isn't true that the milk _.",
     "I doubt the milk _.",
     "No milk _.",
@@ -84,6 +86,8 @@ test "a negative that belongs to something else denies nothing" {
     "I don't doubt that the milk _.",
     "Don't you think the milk _?",
     "The milk _, won't it?",
+    "The milk _, don't you think?",
+    "I don't think so, the milk _.",
     "The milk _ if it's not shaken.",
     "I'm not blind, the milk _.",
     "Having no cab _.",
