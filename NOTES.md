@@ -1,10 +1,10 @@
 # Notes
 
 ## Open questions
-- Should "You can wait" reassure him about his hurry? It names nothing, and the only exception given
-  is "I can wait", so it's small talk. It used to say that he has time to spare.
-- Should "The vet can wait" be about the player's own errand? It doesn't say so, so straight after
-  his hurry it reassures him.
+- Should taking back a slip make a favor fresh again? The ticket says that whatever the slip brought
+  up is, but SPEC.md and rule 3 say that a favor is called in only once. So the points come back and
+  the favor stays spent. That lets the player be rid of a debt by naming it and taking it back, for
+  the price of a remark and his answer.
 
 ## Rules that must always hold
 1. The neighbor never asks me outright to move.
@@ -24,6 +24,8 @@
     behind.
 12. A reassurance takes back just what the excuse before it gave. No excuse is answered twice, and
     neither of us answers more than two in a meeting.
+13. Taking back a slip returns just the points that it cost, once in a meeting at most.
+14. Taking back a slip never uses up a remark or ends a meeting.
 
 ## Other rules
 - Nothing is saved between runs, and the player can leave after any of the year's meetings.
@@ -43,7 +45,8 @@
 - A line that's only `look`, `favors`, `favours`, `help`, `quit` or `wait` is that command or a
   silence, whatever its capitals and whatever run of `.`, `?`, `!`, `…` and spaces ends it. A lone
   `?` is `help`.
-- A hint is worth 1 to 3 points, and counts once in a meeting, whichever farmer drops it.
+- A hint is worth 1 to 3 points, and counts once in a meeting, whichever farmer drops it, unless it
+  was a slip that has been taken back.
 - The weather helps whoever it would trouble, and most when it's today's weather. Praising the day
   always says that the player has time to spare.
 - A negative turns around praise of the day, a distance, a hurry or a knack for reversing, but "Isn't
@@ -60,7 +63,8 @@
 - An ordinary form of a weather word counts as that word. Naming a season, even winter, is a remark
   on today's weather, unless the same clause names some weather or praises the day.
 - Naming a favor calls it in, even one that the player owes or denies. It stays spent whoever backs
-  up. A month alone doesn't name a reversal, but "Remember April?" or "I backed up last time" does.
+  up, and even if the remark is taken back. A month alone doesn't name a reversal, but "Remember
+  April?" or "I backed up last time" does.
 - Speaking of any debt, even "Can you lend me a rope?", calls in a favor of whoever the line says is
   owed, and the player's if it doesn't say. If it names a favor that was never done, it calls in
   none.
@@ -70,10 +74,10 @@
   corrects a mistake that suits him.
 - An excuse is a hint about the farmer that it helps: his load, his lack of a cab, his hurry, his far
   gate, his hill, bad light, or being no good at reversing. Nothing else can be answered.
-- A reassurance has to be the very next remark after the other farmer's excuse. Small talk and
-  commands don't lose the chance, but silence does. The player's uses one of the eight remarks, and
-  Thwaite answers it as he would a hint on that question. The excuse has still come up, so it can't
-  count again, and a bluff still makes him wary.
+- A reassurance has to be the very next remark after the other farmer's excuse. Small talk,
+  commands and taking back a slip don't lose the chance, but silence does. The player's uses one of
+  the eight remarks, and Thwaite answers it as he would a hint on that question. The excuse has
+  still come up, so it can't count again, and a bluff still makes him wary.
 - A line reassures him if it has kind words that it doesn't deny, and its topic apart from those words
   is the excuse's trouble: his load (whatever is wrong with it), the cab, his tie or appointment or
   the time, his gate, the hill, or weather that would raise the same excuse. A demand, an offer or a
@@ -84,6 +88,18 @@
 - Kind words that name nothing he knows are small talk, though "It'll be fine today" is weather. "I
   can wait" isn't kind words, and says that the player has time to spare. Any other line that answers
   nothing is read for its topic as usual.
+- "You can wait" is about his time. Straight after his hurry it reassures him, and otherwise it says
+  that he has time to spare. "The vet can wait" doesn't say whose vet, so it reassures him too.
+- A slip is a remark of the player's that cost points: a hint that helps Thwaite, a claim that he
+  doesn't believe, a favor that the player owes, or a spent one. A repeat costs nothing, and a grudge
+  isn't a remark.
+- A line that's only "I take that back" or "I take it back", with any capitals and closing marks that
+  a command may have, takes back the player's latest remark if it was a slip. Small talk and commands
+  don't lose the chance, but silence and the end of the meeting do. With nothing to take back, or for
+  a second time in a meeting, the line is small talk.
+- The slip's points come back on the same question, and either farmer can drop its hint afresh. It's
+  still one of the eight remarks, and Thwaite's answer to it stands. He makes no point in reply to
+  its being taken back, and the meeting goes on even if the player is still 5 behind.
 - With time left and a reassurance in hand, Thwaite answers an excuse that has just counted if it was
   worth 2 or more and leaves the player ahead, or if he would otherwise back up.
 - The player backs up if still 5 behind after a remark. If the answer that Thwaite prefers would
