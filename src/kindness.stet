@@ -11,7 +11,8 @@ const soothing = """
   """
 const any_kind_words = "{soothing}, can wait"
 
-// Returns what's left of the line once its kind words are taken out, or none if it has none.
+// Returns what's left of the line once its kind words are taken out, or none if it has none. "You
+// can wait" stays, since it also names his time.
 pub fn remainder(line: Str) -> List<Sentence>? {
   // Most lines have none, and this finds that out without splitting the line again.
   text = spelled_out(line)
@@ -24,7 +25,7 @@ pub fn remainder(line: Str) -> List<Sentence>? {
   }
 
   sentences.map(sentence => sentence.with_each(clause => if is_kind(clause) {
-    clause.without(kind_words(clause))
+    clause.without(if says_he_can_wait(clause) { soothing } else { kind_words(clause) })
   } else {
     clause
   }))
@@ -54,6 +55,13 @@ fn spelled_out(line: Str) -> Text {
 // "I can wait" is no kindness. It says that I have time to spare.
 fn kind_words(clause: Clause) -> Str {
   if clause.has("i can wait") { soothing } else { any_kind_words }
+}
+
+// After these it's something else that can wait, as in "What I owe you can wait".
+const taking_an_object = "owe, tell, ask, behind, for, to, of, with, from"
+
+pub fn says_he_can_wait(clause: Clause) -> Bool {
+  clause.before("you can wait")?.ends_with(taking_an_object) == false and is_kind(clause)
 }
 
 // These deny nothing that follows them, as in "Having no cab is nothing".

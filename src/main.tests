@@ -574,3 +574,22 @@ test "a bluff that he takes back still makes him wary" with scenarios {
     ]
   })
 }
+
+test "saying that he can wait answers his hurry, and otherwise says that he's idle" with scenarios {
+  with_game(() => {
+    idle = "You have nothing better to do than reverse."
+    expect conversation(13, ["...", "Your load will be fine.", "You can wait.", "You can wait."])
+      == [
+        "I'm hoping that you'll crack.",
+        "My lambs won't wait. I'm in more of a hurry. [hurry: 2 to him]",
+        "I don't care about your lambs. [hurry: 2 to you]",
+        "I have somewhere to be. I'm in more of a hurry. [hurry: 2 to him]",
+        "I don't care where you have to be. [hurry: 2 to you]",
+        "My lambs will suffer in the cold. I'm in more of a hurry. [hurry: 1 to him]",
+        "I hope you're fool enough to believe this: {idle} [hurry: 1 to him]",
+        "I can't be expected to reverse up that hill. [reversing: 1 to him]",
+      ]
+    expect conversation(2, ["You can wait."])
+      == ["{idle} [hurry: 2 to you]", "I have no cab. I need to get home first. [hurry: 2 to him]"]
+  })
+}

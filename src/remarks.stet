@@ -467,7 +467,13 @@ fn read_kindly(rest: [Sentence], usual: Remark, lane: Lane, ledger: Ledger) -> R
     else said.first_where(clause => clause.is_only("time"))
   if naming is some(clause) {
     is_his = not is_said_to_be_mine(trouble, words, clause, said, lane)
-    return Reading { remark: usual, trouble: if is_his { trouble } else { none } }
+
+    // The whole of "Don't worry you can wait" only looks like a denial.
+    has_time = usual is :leisure(_) | :hurry(_) and kindness.says_he_can_wait(clause)
+    return Reading {
+      remark: if has_time { :leisure(:neighbor) } else { usual },
+      trouble: if is_his { trouble } else { none },
+    }
   }
 
   names_nothing = topic is none and any_favor(said, ledger) is none

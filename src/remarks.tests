@@ -837,7 +837,6 @@ test "kind words that name nothing are small talk" {
     "They'll be fine.",
     "It can wait.",
     "They can wait.",
-    "You can wait.",
     "That can wait a long time.",
     "Never mind, next time.",
     "The geese can wait.",
@@ -845,6 +844,35 @@ test "kind words that name nothing are small talk" {
   ]
 
   expect said.filter(line => reading(line) != Reading { remark: :small_talk }) == []
+}
+
+test "saying that he can wait makes light of his time, or else says that he has some to spare" {
+  said = [
+    "You can wait.",
+    "YOU CAN WAIT, THWAITE!",
+    "You can wait a minute, can't you?",
+    "Surely you can wait.",
+    "I'm sure you can wait.",
+    "I don't doubt that you can wait.",
+    "Never mind, you can wait.",
+    "Don't worry you can wait.",
+    "You can wait, I'm in a hurry.",
+  ]
+
+  his_time = Reading { remark: :leisure(:neighbor), trouble: :time }
+  expect said.filter(line => reading(line) != his_time) == []
+}
+
+test "but not if it's denied, something else can wait, or another topic comes first" {
+  (line, expected) = each(
+    ("I don't think you can wait.", Reading { remark: :hurry(:neighbor) }),
+    ("The van behind you can wait.", Reading { remark: :small_talk }),
+    ("What I owe you can wait.", Reading { remark: :leisure(:neighbor) }),
+    ("You can wait, with those ewes.", Reading { remark: :load(:neighbor), trouble: :load }),
+    ("I'm in a hurry, you can wait.", Reading { remark: :hurry(:player) }),
+    ("The vet can wait.", Reading { remark: :leisure(:player), trouble: :time }),
+  )
+  expect reading(line) == expected
 }
 
 test "any other line makes the remark that it always did, in case it answers nothing" {
