@@ -1,7 +1,7 @@
 // What a line means to Thwaite, and how it moves his opinion. A line's meaning is all that he acts
 // on, and all that its translation is made from.
 import ./favors { Favor }
-import ./hints { Excuse, Ground, Hint }
+import ./hints { Excuse, Ground, Hint, Weight }
 import ./lane { Side }
 
 pub type Meaning =
@@ -14,6 +14,7 @@ pub type Meaning =
   | repeats(Hint)
   | fibs(Hint)       // a hint that Thwaite doesn't believe
   | harps_on(Favor)  // a favor that has been spent
+  | retracts(Slip)
   | waits
   | demands
   | offers
@@ -21,6 +22,7 @@ pub type Meaning =
   | stands_firm
   | bears_grudge
   | stalls
+  | lets_it_pass  // his reply when a slip is taken back
   | ends(Ending)
 
 pub table Ending | reverser: Side {
@@ -32,6 +34,9 @@ pub table Ending | reverser: Side {
 
 // How far a meaning moves one question. Points above zero are toward the player's right of way.
 pub data Effect { ground: Ground, points: Int }
+
+// What a remark of the player's cost, and the hint that it raised, if any.
+pub data Slip { ground: Ground, cost: Weight, hint: Hint? = none }
 
 fn toward(side: Side, points: Int) -> Int {
   if side is :player { points } else { -points }
@@ -47,8 +52,10 @@ pub fn Meaning.effect(self) -> Effect? {
     :calls_in(favor) => Effect { ground: :debt, points: toward(favor.by, favor.deed.worth) }
     :fibs(hint) => Effect { ground: hint.reason.ground, points: -1 }
     :harps_on(_) => Effect { ground: :debt, points: -1 }
+    :retracts(slip) => Effect { ground: slip.ground, points: slip.cost }
     :bears_grudge => Effect { ground: :debt, points: -2 }
-    :nothing | :repeats(_) | :waits | :demands | :offers | :stands_firm | :stalls | :ends(_) => none
+    :nothing | :repeats(_) | :waits | :demands | :offers => none
+    :stands_firm | :stalls | :lets_it_pass | :ends(_) => none
   }
 }
 
@@ -70,12 +77,14 @@ pub fn Meaning.points(self) -> Int {
   }
 
   claim if self is :fibs(_) | :harps_on(_) { result == -1 }
+  claim if self is :retracts(slip) { result == slip.cost }
   claim if self is :bears_grudge { result == -2 }
   claim if self is not (:hints(_)
       | :reassures(_)
       | :calls_in(_)
       | :fibs(_)
       | :harps_on(_)
+      | :retracts(_)
       | :bears_grudge) {
     result == 0
   }
@@ -88,6 +97,7 @@ pub fn Meaning.points_on(self, ground: Ground) -> Int {
   claim result == match self {
     :hints(hint) | :fibs(hint) => if ground == hint.reason.ground { @points() } else { 0 }
     :reassures(excuse) => if ground == excuse.reason.ground { @points() } else { 0 }
+    :retracts(slip) => if ground == slip.ground { @points() } else { 0 }
     else => if ground is :debt { @points() } else { 0 }
   }
 

@@ -29,6 +29,7 @@ fn reaction(heard: Meaning) -> Text {
     :repeats(_) => "He nods, as at a hymn that they've already had."
     :fibs(_) => "One of his eyebrows goes up, and stays there."
     :harps_on(_) => "His face closes. That one has been paid."
+    :retracts(_) => "He looks at the hedge until it has blown over."
     :waits => "You say nothing. He has heard it said better."
     :demands => "The birds stop singing."
     :offers => "He looks at you sharply."

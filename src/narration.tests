@@ -1,5 +1,6 @@
 import ./hints
 import ./lane { Lane, Tractor }
+import ./meanings { Slip }
 import ./remarks { Reading, Remark }
 import ./samples { july }
 
@@ -11,6 +12,11 @@ test "he sucks his teeth at a point against him, and brightens at one in his fav
   expect reaction(:calls_in(samples.ram)).contains("hurt")
   expect reaction(:calls_in(samples.ditch)).contains("touched")
   expect reaction(:reassures(hints.of_load(july, :neighbor))).starts_with("He is reassured")
+}
+
+test "he looks away from a slip that's taken back" {
+  expect reaction(:retracts(Slip { ground: :debt, cost: 1 }))
+    == "He looks at the hedge until it has blown over."
 }
 
 test "his posture shows who is ahead, and the post van how long is left" {

@@ -25,7 +25,7 @@ pub fn ledger() -> Ledger {
 
 // Every meaning of a kind that he can have, with every hint, whomever it helps.
 pub fn his_meanings() -> List<Meaning> {
-  var all: List<Meaning> = [:nothing, :stands_firm, :bears_grudge, :stalls]
+  var all: List<Meaning> = [:nothing, :stands_firm, :bears_grudge, :stalls, :lets_it_pass]
   for ending in Ending.all { all.push(:ends(ending)) }
   for deed in Deed.all { all.push(:calls_in(Favor { deed, by: :neighbor })) }
   for about in Side.all {

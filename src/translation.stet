@@ -30,12 +30,14 @@ fn blunt(speaker: Side, meaning: Meaning) -> Text {
     :repeats(hint) => "As has been mentioned: {spelled_out(speaker, hint)}"
     :fibs(hint) => "I hope you're fool enough to believe this: {spelled_out(speaker, hint)}"
     :harps_on(favor) => "I'm raking up {favor.deed.title}, which was settled."
+    :retracts(_) => "I wish I hadn't said that."
     :waits => "I'm hoping that you'll crack."
     :demands => "Back up. I was raised in a barn."
     :offers => "I'll back up."
     :stands_firm => "I am not backing up."
     :bears_grudge => "I am not backing up, and I haven't forgotten that you asked outright."
     :stalls => "I can sit here longer than you can."
+    :lets_it_pass => "I heard every word."
     :ends(ending) => last_word(ending)
   }
 }

@@ -1,6 +1,7 @@
 import ./favors { Deed }
-import ./hints { Reason }
+import ./hints { Ground, Reason }
 import ./lane { Load }
+import ./meanings { Slip }
 import ./meeting { Meeting }
 import ./remarks { Reading }
 import ./samples { july }
@@ -155,6 +156,13 @@ test "every favor's translation names that favor, who owes it and who gains" {
   expect called.starts_with(if favor.by == speaker { "= You owe me " } else { "= I owe you " })
   expect called.ends_with(score("debt", favor.deed.worth, favor.by))
   expect raked_up.ends_with("was settled. [debt: 1 to him]")
+}
+
+test "taking back a slip is translated with its points, and his reply with none" {
+  slip = Slip { ground: each(Ground.all), cost: each(1, 2, 3) }
+  expect printed(:player, :retracts(slip))
+    == "= I wish I hadn't said that. {score(slip.ground.name, slip.cost, :player)}"
+  expect printed(:neighbor, :lets_it_pass) == "= I heard every word."
 }
 
 test "the player's other meanings" {

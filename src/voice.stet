@@ -11,8 +11,8 @@ pub spec fn has_words_for(meaning: Meaning) -> Bool {
     :hints(hint) => (hint.about is :neighbor) == hint.reason.excuses
     :reassures(excuse) => excuse.about is :player
     :calls_in(favor) => favor.by is :neighbor
-    :nothing | :stands_firm | :bears_grudge | :stalls | :ends(_) => true
-    :repeats(_) | :fibs(_) | :harps_on(_) | :waits | :demands | :offers => false
+    :nothing | :stands_firm | :bears_grudge | :stalls | :lets_it_pass | :ends(_) => true
+    :repeats(_) | :fibs(_) | :harps_on(_) | :retracts(_) | :waits | :demands | :offers => false
   }
 }
 
@@ -41,8 +41,9 @@ pub fn phrasings(meaning: Meaning) -> List<Text> {
       "That's a hawthorn, that. Slow grower. You can almost watch it.",
       "I don't suppose I've ever really looked at this bit of lane.",
     ]
+    :lets_it_pass => ["I never caught it, over the engine."]
     :ends(ending) => parting(ending)
-    :repeats(_) | :fibs(_) | :harps_on(_) | :waits | :demands | :offers => {
+    :repeats(_) | :fibs(_) | :harps_on(_) | :retracts(_) | :waits | :demands | :offers => {
       panic("only the player is taken to mean this")
     }
   }

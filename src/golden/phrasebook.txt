@@ -22,6 +22,9 @@ That's a hawthorn, that. Slow grower. You can almost watch it.
 I don't suppose I've ever really looked at this bit of lane.
   = I can sit here longer than you can.
 
+I never caught it, over the engine.
+  = I heard every word.
+
 Do you know, I believe I dropped a glove by the chapel.
 I've been meaning to have another look at that chapel.
 It does the gearbox good to run the other way now and then.
