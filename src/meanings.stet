@@ -59,6 +59,18 @@ pub fn Meaning.effect(self) -> Effect? {
   }
 }
 
+// Returns none if a remark of the player's with this meaning would cost nothing.
+pub fn Meaning.as_slip(self) -> Slip? {
+  effect = try @effect()
+  if effect.points >= 0 { return none }
+
+  hint: Hint? = if self is :hints(raised) { raised } else { none }
+  Slip { ground: effect.ground, cost: -effect.points, hint }
+}
+
+// Small talk isn't one of the player's remarks, and nor is taking one back.
+pub fn Meaning.is_remark(self) -> Bool { self is not (:nothing | :retracts(_)) }
+
 pub fn Meaning.points(self) -> Int {
   // A hint helps the farmer that it excuses, or else the other one.
   claim if self is :hints(hint) {

@@ -137,7 +137,7 @@ pub fn Meeting.new(lane: Lane, is_wary: Bool, has_grudge: Bool, variety: u32) ->
 
   meaning: Meaning = if has_grudge { :bears_grudge } else { :stands_firm }
   var mind = Mind { lane, is_wary }
-  mind.absorb(meaning)
+  mind.absorb(:neighbor, meaning)
   greeting = Line { speaker: :neighbor, words: voice.say(meaning, variety), meaning }
   Meeting { lines: [greeting], mind, remarks_left: remarks_allowed, ending: none, variety }
 }
@@ -248,8 +248,9 @@ fn Meeting.record(edit self, take line: Line, edit ledger: Ledger) {
     line.meaning is not :demands and line.meaning.points() <= 0 and is_honest(line, @mind.lane)
   }
 
+  // A favor is called in only once, so it stays spent even if the line is later taken back.
   if line.meaning is :calls_in(favor) { ledger.call_in(favor) }
-  if line.speaker is :player and line.meaning is not :nothing { @remarks_left -= 1 }
-  @mind.absorb(line.meaning)
+  if line.speaker is :player and line.meaning.is_remark() { @remarks_left -= 1 }
+  @mind.absorb(line.speaker, line.meaning)
   @lines.push(line)
 }

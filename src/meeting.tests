@@ -1,6 +1,8 @@
 import random
 import ./favors
+import ./hints
 import ./lane { Errand, Season }
+import ./meanings
 import ./remarks { Remark }
 import ./samples { july }
 
@@ -56,6 +58,78 @@ test "a grudge starts the player two behind" {
   expect play([], edit ledger, has_grudge: true).mind.debt == -2
 }
 
+test "taking back a slip returns its points on its question, and his answer stands" {
+  (slip, ground, cost) = each(
+    (Remark.weather(:fine), Ground.hurry, 2),
+    (Remark.hill, Ground.reversing, 1),
+    (Remark.leisure(:neighbor), Ground.hurry, 1),  // He doesn't believe it.
+    (Remark.favor(samples.ditch), Ground.debt, 3),
+  )
+  var ledger = samples.ledger()
+  meeting = play([slip, :small_talk, :retraction], edit ledger)
+  expect meeting.heard().meaning.effect() == meanings.Effect { ground, points: cost }
+  expect meeting.reply().meaning == :lets_it_pass and meeting.remarks_left == 7
+
+  answer = meeting.lines[2].meaning
+  expect [meeting.mind.hurry, meeting.mind.reversing, meeting.mind.debt]
+    == Ground.all.map(question => answer.points_on(question))
+}
+
+test "only the latest remark can be taken back, only if it cost points, and only once" {
+  said = each<List<Remark>>(
+    [],
+    [:weather(:rain)],
+    [:hill, :silence],
+    [:hill, :hill],
+    [:hill, :cab],
+    [:hill, :retraction],
+    [:hill, :retraction, :hill],
+  )
+  var ledger = samples.ledger()
+  expect play(said + [:retraction], edit ledger).heard().meaning == :nothing
+}
+
+test "his grudge is no slip of the player's" {
+  var ledger = samples.ledger()
+  expect play([:retraction], edit ledger, has_grudge: true).mind.debt == -2
+}
+
+test "trying with nothing to take back doesn't use up the chance" {
+  var ledger = samples.ledger()
+  expect play([:retraction, :hill, :retraction], edit ledger).heard().meaning is :retracts(_)
+}
+
+test "a hint that's taken back is fresh for either farmer, and his answer isn't" {
+  ewes = hints.of_load(july, :neighbor)
+  var ledger = samples.ledger()
+  meeting = play([:load(:neighbor), :retraction], edit ledger)
+  expect meeting.mind.raised.map(hint => Meaning.hints(hint)) == [meeting.lines[2].meaning]
+  expect meeting.mind.interpret(:load(:neighbor), ledger) == :hints(ewes)
+  expect play([:load(:neighbor), :retraction, :cab], edit ledger).reply().meaning == :hints(ewes)
+}
+
+test "his answer to a slip that's taken back can still be answered" {
+  var ledger = samples.ledger()
+  var meeting = play([:weather(:fine), :retraction], edit ledger)
+  meeting.exchange("…", Reading { remark: :small_talk, trouble: :load }, edit ledger)
+  expect meeting.heard().meaning == :reassures(hints.of_load(july, :neighbor))
+}
+
+test "a favor that's taken back stays spent, and raking it up can be taken back too" {
+  var ledger = samples.ledger()
+  _ = play([:favor(samples.ditch), :retraction], edit ledger)
+  next = play([:favor(samples.ditch), :retraction], edit ledger)
+  expect next.lines[1].meaning == :harps_on(samples.ditch) and next.mind.debt == 0
+  expect not ledger.is_open(samples.ditch)
+}
+
+test "taking back a slip doesn't end the meeting, even with the player still 5 behind" {
+  var ledger = samples.ledger()
+  meeting = play([:hill, :leisure(:neighbor), :retraction], edit ledger)
+  expect meeting.heard().meaning is :retracts(_)
+  expect meeting.mind.lead() <= -5 and meeting.ending is none
+}
+
 test "any conversation ends within eight remarks, and he only ever helps himself" (
   seed: u32,
   season: Season,
@@ -70,6 +144,8 @@ test "any conversation ends within eight remarks, and he only ever helps himself
   }
 
   expect meeting.ending is not none
-  expect meeting.lines.count(line => line.speaker is :player and line.meaning is not :nothing) <= 8
+  mine = meeting.lines.filter(line => line.speaker is :player)
+  expect mine.count(line => line.meaning is not (:nothing | :retracts(_))) <= 8
+  expect mine.count(line => line.meaning is :retracts(_)) <= 1
   expect meeting.lines.all(line => line.speaker is :player or line.meaning.points() <= 0)
 }

@@ -2,7 +2,7 @@
 import ./favors { Ledger }
 import ./hints { Excuse, Hint }
 import ./lane { Lane, Side }
-import ./meanings { Meaning }
+import ./meanings { Meaning, Slip }
 import ./remarks { Reading, Remark, Trouble }
 
 const reassurances_each = 2
@@ -13,9 +13,11 @@ pub data Mind {
   hurry: Int = 0,
   reversing: Int = 0,
   debt: Int = 0,
-  raised: List<Hint> = [],      // A hint counts once in a meeting, whoever drops it.
-  last_excuse: Excuse? = none,  // It has counted, and there's been nothing but small talk since.
+  raised: List<Hint> = [],      // A hint counts once, whoever drops it, unless it's taken back.
+  last_excuse: Excuse? = none,  // It has counted, and nobody has made a remark since.
   answered: List<Excuse> = [],
+  last_slip: Slip? = none,  // It's the player's latest remark.
+  has_let_one_pass: Bool = false,
 }
 
 // Above zero, he thinks that the player has the better claim to the lane.
@@ -27,18 +29,29 @@ pub spec fn Mind.is_new(self, hint: Hint) -> Bool {
   hint == hints.make(@lane, hint.about, hint.reason) and not @raised.has(hint)
 }
 
-pub fn Mind.absorb(edit self, meaning: Meaning) {
+pub fn Mind.absorb(edit self, speaker: Side, meaning: Meaning) {
   @hurry += meaning.points_on(:hurry)
   @reversing += meaning.points_on(:reversing)
   @debt += meaning.points_on(:debt)
   if meaning is :hints(hint) { @raised.push(hint) }
   if meaning is :reassures(excuse) { @answered.push(excuse) }
+  if meaning is :retracts(slip) {
+    @raised.retain(hint => hint != slip.hint)
+    @has_let_one_pass = true
+  }
+
+  if speaker is :player and meaning is not :nothing { @last_slip = meaning.as_slip() }
 
   match meaning {
     :hints(hint) => @last_excuse = Excuse.of(hint)
-    :nothing => {}
+    :nothing | :retracts(_) | :lets_it_pass => {}
     else => @last_excuse = none
   }
+}
+
+// Returns the slip that the player could take back now.
+pub fn Mind.retractable(self) -> Slip? {
+  if @has_let_one_pass { none } else { @last_slip }
 }
 
 // Returns the excuse that this farmer could take back with his next remark.
@@ -112,7 +125,7 @@ spec fn is_drawn_from(hint: Hint, remark: Remark) -> Bool {
     :reversing(side, :hard) => hint.about == side and hint.reason is :clumsy
     :hurry(side) => hint.about == side and hint.reason is :busy
     :leisure(side) => hint.about == side and hint.reason is :idle
-    :favor(_) | :demand | :offer | :silence | :small_talk => false
+    :favor(_) | :demand | :offer | :retraction | :silence | :small_talk => false
   }
 }
 
@@ -123,7 +136,7 @@ pub fn Mind.interpret(self, remark: Remark, ledger: Ledger) -> Meaning {
   // A remark on any of the lane's topics is a hint about that farmer and that topic.
   claim match result {
     :hints(hint) | :repeats(hint) | :fibs(hint) => is_drawn_from(hint, remark)
-    else => remark is :favor(_) | :demand | :offer | :silence | :small_talk
+    else => remark is :favor(_) | :demand | :offer | :retraction | :silence | :small_talk
   }
 
   // A hint is a repeat just when it has been raised before.
@@ -156,7 +169,8 @@ pub fn Mind.interpret(self, remark: Remark, ledger: Ledger) -> Meaning {
   // He never reads a demand or an offer into a remark on some other topic.
   claim (result is :demands) == (remark is :demand)
   claim (result is :offers) == (remark is :offer)
-  claim (result is :nothing) == (remark is :small_talk)
+  claim (result is :nothing)
+    == (remark is :small_talk or (remark is :retraction and @retractable() is none))
   claim (result is :waits) == (remark is :silence)
 
   match remark {
@@ -178,6 +192,7 @@ pub fn Mind.interpret(self, remark: Remark, ledger: Ledger) -> Meaning {
     :favor(favor) => if ledger.is_open(favor) { :calls_in(favor) } else { :harps_on(favor) }
     :demand => :demands
     :offer => :offers
+    :retraction => if @retractable() is some(slip) { :retracts(slip) } else { :nothing }
     :silence => :waits
     :small_talk => :nothing
   }

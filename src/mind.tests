@@ -3,7 +3,10 @@ import ./samples { july }
 
 // Returns hurry, reversing and debt after he has heard the remarks.
 fn after(take mind: Mind, said: [Remark]) -> (Int, Int, Int) {
-  for remark in said { mind.absorb(mind.interpret(remark, samples.ledger())) }
+  for remark in said {
+    mind.absorb(:player, mind.interpret(remark, samples.ledger()))
+  }
+
   (mind.hurry, mind.reversing, mind.debt)
 }
 
@@ -62,9 +65,10 @@ fn answers(mind: Mind) -> List<Trouble> {
   )
 }
 
+// Who speaks makes no difference to what can be answered.
 fn having_heard(said: [Meaning], lane: Lane = july) -> Mind {
   var mind = Mind { lane }
-  for meaning in said { mind.absorb(meaning) }
+  for meaning in said { mind.absorb(:neighbor, meaning) }
   mind
 }
 

@@ -21,6 +21,7 @@ pub type Remark =
   | favor(Favor)
   | demand
   | offer
+  | retraction  // "I take that back."
   | silence
   | small_talk
 
@@ -29,7 +30,7 @@ pub type Trouble = weather(Weather) | load | gate | hill | cab | time
 
 // A line with a trouble is a reassurance if it answers his excuse, and otherwise just its remark.
 pub data Reading { remark: Remark, trouble: Trouble? = none }
-  where trouble is none or remark is not (:demand | :offer | :silence)
+  where trouble is none or remark is not (:demand | :offer | :retraction | :silence)
 
 // A line makes one remark. If it touches on several topics, the first of these is the one he hears.
 pub fn read(line: Str, lane: Lane, ledger: Ledger) -> Reading {

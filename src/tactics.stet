@@ -9,7 +9,13 @@ const decisive_lead = 5
 
 // `heard` is the meaning of the player's last line, which `mind` has already absorbed.
 pub fn reply(mind: Mind, ledger: Ledger, heard: Meaning, is_time_up: Bool) -> Meaning {
-  claim result is :hints(_) | :reassures(_) | :calls_in(_) | :nothing | :stalls | :ends(_)
+  claim result is :hints(_)
+    | :reassures(_)
+    | :calls_in(_)
+    | :nothing
+    | :stalls
+    | :lets_it_pass
+    | :ends(_)
   claim if result is :calls_in(favor) { ledger.is_open(favor) and favor.by is :neighbor }
   claim if result is :hints(hint) {
     hints.is_true_of(hint, mind.lane) and hint.helps() is :neighbor
@@ -24,6 +30,7 @@ pub fn reply(mind: Mind, ledger: Ledger, heard: Meaning, is_time_up: Bool) -> Me
 
   lead = mind.lead()
   if heard is :nothing { return :nothing }
+  if heard is :retracts(_) { return :lets_it_pass }
   if heard is :demands { return :ends(:is_offended) }
   if heard is :offers {
     return :ends(if lead >= 0 { :is_obliged } else { :prevails })

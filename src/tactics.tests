@@ -1,6 +1,7 @@
 import random
 import ./favors
 import ./lane { Lane, Season, Side, Tractor }
+import ./meanings { Slip }
 import ./samples { july }
 
 const in_slippers = Lane { ..july, neighbor: Tractor { ..july.neighbor, errand: none } }
@@ -53,6 +54,11 @@ test "he takes no advantage of small talk" {
   expect answer(each(-9, 0, 9), :nothing, is_time_up: each(false, true)) == :nothing
 }
 
+test "nor of a slip that's taken back, and it never ends the meeting" {
+  heard: Meaning = :retracts(Slip { ground: :hurry, cost: 2 })
+  expect answer(each(-9, 0, 4), heard, is_time_up: each(false, true)) == :lets_it_pass
+}
+
 test "with time left, he gives way only if no hint would leave him less than 5 behind" (
   seed: u32,
   season: Season,
@@ -96,7 +102,7 @@ test "but he doesn't spend a favor that he's unwilling to, even to save himself"
 fn after_excuse(hint: hints.Hint, lead: Int, times_answered: Size = 0) -> Mind {
   var mind = Mind { lane: july, debt: lead - Meaning.hints(hint).points() }
   mind.answered = List.filled(times_answered, hints.make(july, :player, :busy))
-  mind.absorb(:hints(hint))
+  mind.absorb(:player, :hints(hint))
   mind
 }
 
