@@ -403,8 +403,13 @@ test "he reassures me where he once had to reach for his milk" with scenarios {
   })
 }
 
+const blown_over = """
+  He looks at the hedge until it has blown over.
+  Thwaite: "I never caught it, over the engine."
+  """
+
 // Plays the lines. Returns the translation of each line after a greeting, whoever spoke it, and
-// checks that he's seen to be reassured just when I'm translated so.
+// checks that he's seen to be reassured, or to let a slip pass, just when I'm translated so.
 fn conversation(seed: Int, said: [Str]) -> List<Text> {
   game = run_command("--seed {seed}", input: said.join("\n"))
   expect game.exit_code == 0 and game.stderr == ""
@@ -413,13 +418,15 @@ fn conversation(seed: Int, said: [Str]) -> List<Text> {
   meant = lines.filter_map(line => line.strip_prefix("       = ")).map(line => copy line)
   expect lines.count(line => line == "He is reassured, and there is nothing he can do about it.")
     == meant.count(line => line.starts_with("I don't care") and line.ends_with("to you]"))
+  expect game.stdout.count(blown_over) == meant.count(line => line.starts_with("I wish I hadn't"))
   meant.filter(line => line != "I am not backing up.")
 }
 
-test "the help shows how to reassure him" with scenarios {
+test "the help shows how to reassure him, and how to take back a slip" with scenarios {
   with_game(() => {
     row = "  reassurance    The hill is nothing.      Name his latest excuse. Only twice."
-    expect play("").contains("no rush.\n{row}\n  old favors")
+    next = "  a slip         I take that back.         Straight after. Once a meeting."
+    expect play("").contains("no rush.\n{row}\n{next}\n  old favors")
   })
 }
 
@@ -591,5 +598,149 @@ test "saying that he can wait answers his hurry, and otherwise says that he's id
       ]
     expect conversation(2, ["You can wait."])
       == ["{idle} [hurry: 2 to you]", "I have no cab. I need to get home first. [hurry: 2 to him]"]
+  })
+}
+
+const lovely_day = "I'm enjoying this. I have all day to reverse in. [hurry: 2 to him]"
+const his_lambs = "My lambs won't wait. I'm in more of a hurry. [hurry: 2 to him]"
+const his_tie = "I have somewhere to be. I'm in more of a hurry. [hurry: 2 to him]"
+const my_dog = "You could reverse in a moment, with only the dog. [reversing: 2 to him]"
+
+test "I get a slip's points back, and he can use what it brought up" with scenarios {
+  with_game(() => {
+    expect conversation(1, ["That's a fine load.", "I take that back.", "Looks like rain."]) == [
+      "Your lambs won't wait. You're in more of a hurry. [hurry: 2 to him]",
+      his_tie,
+      "I wish I hadn't said that. [hurry: 2 to you]",
+      "I heard every word.",
+      "I have no cab. I need to get home first. [hurry: 2 to you]",
+      his_lambs,
+    ]
+  })
+}
+
+test "I can take it back after small talk and commands, and then reassure him" with scenarios {
+  with_game(() => {
+    said = ["Lovely day.", "How's the wife?", "look", "I TAKE IT BACK!", "Your lambs can wait."]
+    expect conversation(1, said) == [
+      lovely_day,
+      his_lambs,
+      "I am making a noise.",
+      "So am I.",
+      "I wish I hadn't said that. [hurry: 2 to you]",
+      "I heard every word.",
+      "I don't care about your lambs. [hurry: 2 to you]",
+      his_tie,
+    ]
+  })
+}
+
+test "there's nothing to take back at first, after a good remark or after silence" with scenarios {
+  with_game(() => {
+    back = "I take that back."
+    expect conversation(1, [back, "Looks like rain.", back, "I'm in no hurry.", "...", back]) == [
+      "I am making a noise.",
+      "So am I.",
+      "I have no cab. I need to get home first. [hurry: 2 to you]",
+      "I don't care that you have no cab. [hurry: 2 to him]",
+      "I am making a noise.",
+      "So am I.",
+      "I have nothing better to do than reverse. [hurry: 2 to him]",
+      his_lambs,
+      "I'm hoping that you'll crack.",
+      my_dog,
+      "I am making a noise.",
+      "So am I.",
+    ]
+  })
+}
+
+test "a fib can be taken back, but not twice, and nor can a second slip" with scenarios {
+  with_game(() => {
+    back = "I take that back."
+    said = ["The chapel gate is close.", "i take it back", back, "Lovely day.", back]
+    gate = "There's a gate right behind you. You could be in it by now."
+    expect conversation(1, said) == [
+      "I hope you're fool enough to believe this: {gate} [reversing: 1 to him]",
+      my_dog,
+      "I wish I hadn't said that. [reversing: 1 to you]",
+      "I heard every word.",
+      "I am making a noise.",
+      "So am I.",
+      lovely_day,
+      his_lambs,
+      "I am making a noise.",
+      "So am I.",
+    ]
+  })
+}
+
+test "taking it back leaves me my eighth remark, and works in the next meeting" with scenarios {
+  with_game(() => {
+    said = [
+      "You're good at reversing.",
+      "The muck will be fine.",
+      "You're in no rush.",
+      "Bit of a breeze.",
+      "I like the orchard gate.",
+      "I have quite a load on.",
+      "Lovely day.",
+      "I take that back.",
+      "I'm bad at reversing.",
+      "",
+      "Lovely day.",
+      "I take that back.",
+    ]
+    expect conversation(2, said)[12..] == [
+      lovely_day,
+      "My gate is too far back to reverse to. [reversing: 1 to him]",
+      "I wish I hadn't said that. [hurry: 2 to you]",
+      "I heard every word.",
+      "I'm no good at reversing. [reversing: 1 to you]",
+      "You haven't made your case. Back you go.",
+      lovely_day,
+      "My milk will suffer in the heat. I'm in more of a hurry. [hurry: 3 to him]",
+      "I wish I hadn't said that. [hurry: 2 to you]",
+      "I heard every word.",
+    ]
+
+    output = run_command("--seed 2", input: said.join("\n")).stdout
+    expect output.contains(
+      "{blown_over}\nHe settles a little deeper into his seat. The post van is here."
+    )
+    expect output.contains("{blown_over}\nHe unscrews his flask.\n")
+  })
+}
+
+test "it's too late once the meeting has ended, and a longer line is a remark" with scenarios {
+  with_game(() => {
+    said = [
+      "That's a fine load.",
+      "I have quite a load on.",
+      "I take that back.",
+      "Lovely day.",
+      "I take that back. Looks like rain.",
+    ]
+    expect conversation(1, said) == [
+      "Your lambs won't wait. You're in more of a hurry. [hurry: 2 to him]",
+      his_tie,
+      "I could reverse in a moment, with only the dog. [reversing: 2 to him]",
+      "You haven't made your case. Back you go.",
+      lovely_day,
+      "I have no cab. I need to get home first. [hurry: 2 to him]",
+      "My hay will suffer in the rain. I'm in more of a hurry. [hurry: 3 to you]",
+      "My milk won't wait. I'm in more of a hurry. [hurry: 2 to him]",
+    ]
+    expect translations(1, [said[0], said[1], "", said[2]])[2] == "I am making a noise."
+  })
+}
+
+test "I get back the points of a favor that I owe, but it's still been called in" with scenarios {
+  with_game(() => {
+    expect translations(1, ["How's the baler?", "I take that back.", "How's the baler?"]) == [
+      "I owe you for the loan of the baler. [debt: 2 to him]",
+      "I wish I hadn't said that. [debt: 2 to you]",
+      "I'm raking up the loan of the baler, which was settled. [debt: 1 to him]",
+    ]
   })
 }

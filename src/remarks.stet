@@ -40,7 +40,9 @@ pub fn read(line: Str, lane: Lane, ledger: Ledger) -> Reading {
   // Weather that he recognizes among kind words is still weather if it answers nothing.
   claim if result.trouble is some(:weather(_)) { result.remark is :weather(_) }
 
-  if line is "..." | "…" or commands.bare(line) == "wait" { return Reading { remark: :silence } }
+  bare = commands.bare(line)
+  if line is "..." | "…" or bare == "wait" { return Reading { remark: :silence } }
+  if bare is "i take that back" | "i take it back" { return Reading { remark: :retraction } }
 
   own = bluntness.own_sentences(line)
   if own.any(bluntness.is_demand) { return Reading { remark: :demand } }

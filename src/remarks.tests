@@ -898,3 +898,20 @@ test "kind words never turn weather into small talk" {
     .map(phrase => phrase.trim().replace("*", ""))
   expect words.filter(word => heard(frame.replace("_", word)) is not :weather(_)) == []
 }
+
+test "a line that only takes something back is heard so, whatever its capitals and closing marks" {
+  words = each("I take that back", "I take it back", "i take it back", "I TAKE THAT BACK")
+  expect reading(words + each("", ".", "?!", "…", " ...")) == Reading { remark: :retraction }
+}
+
+test "a longer line is read for its topic" {
+  (line, remark) = each(
+    ("I take that back. Looks like rain.", Remark.weather(:rain)),
+    ("I take it back, about the hill.", Remark.hill),
+    ("Oh, I take that back.", Remark.small_talk),
+    ("I take that back, Thwaite.", Remark.small_talk),
+    ("I take it all back.", Remark.small_talk),
+    ("I take that back,", Remark.small_talk),
+  )
+  expect reading(line) == Reading { remark }
+}

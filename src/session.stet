@@ -21,6 +21,7 @@ const help = """
     the lane       Handy, that chapel gate.  Also the hill, or a cab.
     the time       I mustn't be late.        Or ask if he's in no rush.
     reassurance    The hill is nothing.      Name his latest excuse. Only twice.
+    a slip         I take that back.         Straight after. Once a meeting.
     old favors     How's that ladder?        Any on the list, but only once.
     giving way     After you.                A favor, unless you were losing.
     silence        ...
