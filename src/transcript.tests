@@ -30,6 +30,8 @@ table Typed | words: Str                        | gists: Str {
   any_rain  | "Never mind the rain."            | "care about your, in the rain, no cab"
   any_fog   | "Don't worry about the fog."      | "bad light"
   vague     | "It can wait."                    | "a noise"
+  his_time  | "You can wait."                   | "care where, You have nothing better"
+  unsay     | "I take that back."               | "I wish I hadn't, a noise"
   chat      | "How's the wife?"                 | "a noise"
   offer     | "After you."                      | "I'll back up"
   demand    | "Back up!"                        | "in a barn"
@@ -83,6 +85,7 @@ fn check_meeting(printed: Str) {
   expect live.contains("He switches off") == last_word.contains("You asked")
 
   check_reassurances(lines.filter(line => line.starts_with("= ")))
+  check_slips(lines)
 
   scene = live.words().list().join(" ")
   for at, line in lines {
@@ -95,6 +98,7 @@ fn check_reassurances(meant: [Text]) {
   var used = [0, 0], previous = 0
   for at, line in meant {
     if line == "= I am making a noise." or line == "= So am I." { continue }
+    if line.starts_with("= I wish I hadn't") or line == "= I heard every word." { continue }
 
     if line.starts_with("= I don't care") {
       used[at % 2] += 1
@@ -109,6 +113,30 @@ fn check_reassurances(meant: [Text]) {
   }
 
   expect used[0] <= 2 and used[1] <= 2
+}
+
+// The first try at taking back a remark that cost points returns them, and any other is small talk.
+fn check_slips(reprint: [Text]) {
+  var latest = "", remarks = 0, has_taken_back = false
+  for at, line in reprint {
+    if not line.starts_with("You: ") { continue }
+
+    (meant, reply) = (reprint[at + 1], reprint[at + 4])
+    is_trying = line == "You: \"{Typed.unsay.words}\""
+    if is_trying and latest.ends_with("to him]") and not has_taken_back {
+      cost = after(latest, "[") else panic("no score")
+      expect meant == "= I wish I hadn't said that. [{cost.replace("to him", "to you")}"
+      expect reply == "= I heard every word."
+      has_taken_back = true
+    } else if is_trying or meant == "= I am making a noise." {
+      expect meant == "= I am making a noise." and reply == "= So am I."
+    } else {
+      latest = meant
+      remarks += 1
+    }
+  }
+
+  expect remarks <= 8
 }
 
 // Whether the excuse is the speaker's own, has just counted, and is what the reassurance names.
@@ -250,6 +278,25 @@ test "and so does a year of long arguments" with scenarios {
     autostart: false,
     () => for seed in 0..40 {
       check_year(u32(seed), List.filled_by(40, _ => sideways[rng.below(sideways.size)]))
+    },
+  )
+}
+
+test "and a year in which I try to take back one line in three" with scenarios {
+  var rng = random.new(2)
+  sideways = Typed.all.filter(line => line is not (:offer | :demand))
+  scenarios.run(
+    main.main,
+    autostart: false,
+    () => for seed in 0..40 {
+      check_year(
+        u32(seed),
+        List.filled_by(40, _ => if rng.below(3) == 0 {
+          Typed.unsay
+        } else {
+          sideways[rng.below(sideways.size)]
+        }),
+      )
     },
   )
 }

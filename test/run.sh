@@ -51,3 +51,14 @@ after_his_lambs 'Never mind ' 'my word ' 'my trailer'
 grep -q '= As has been mentioned: I could reverse in a moment' out
 after_his_lambs 'Never mind the trailer, ' 'my word, ' 'mine I mean'
 grep -q '= As has been mentioned: I could reverse in a moment' out
+
+# A slip is taken back by a megabyte of closing marks, and after any amount of small talk.
+{ echo 'Lovely day.'; long_line 'I take that back' '?!.… ...' ''; } | "$PROGRAM" --seed 1 > out
+grep -q "= I wish I hadn't said that. .hurry: 2 to you" out
+{ echo 'Lovely day.'; yes 'How is the wife?' | head -n 20000; yes 'I take it back' | head -n 20000; } |
+  "$PROGRAM" --seed 1 > out
+[ "$(grep -c "= I wish I hadn't said that" out)" = 1 ]
+
+# A megabyte that ends by saying that he can wait.
+long_line 'Well, ' 'you know, ' 'you can wait' | "$PROGRAM" --seed 2 > out
+grep -q '= You have nothing better to do than reverse' out
