@@ -61,6 +61,19 @@ pub fn Meaning.effect(self) -> Effect? {
 
 // Returns none if a remark of the player's with this meaning would cost nothing.
 pub fn Meaning.as_slip(self) -> Slip? {
+  claim (result is not none) == (@points() < 0)
+
+  // Taking it back would return just what it cost, on the same question.
+  claim if result is some(slip) {
+    slip.cost == -@points() and every ground: Ground {
+      Meaning.retracts(slip).points_on(ground) == -@points_on(ground)
+    }
+  }
+
+  claim if result is some(slip) {
+    slip.hint == if self is :hints(hint) { some(hint) } else { none }
+  }
+
   effect = try @effect()
   if effect.points >= 0 { return none }
 

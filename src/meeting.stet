@@ -1,6 +1,6 @@
 // One conversation in the lane, from the greeting until somebody backs up.
 import ./favors { Deed, Ledger }
-import ./hints { Excuse, Ground, Reason }
+import ./hints { Excuse, Ground, Hint, Reason }
 import ./lane { Lane, Side }
 import ./meanings { Ending, Meaning }
 import ./mind { Mind }
@@ -9,7 +9,8 @@ import ./tactics
 import ./voice
 
 // After this many remarks the post van is waiting, and somebody has to move. Small talk isn't
-// counted, so that a player loses nothing by words that the game doesn't know.
+// counted, so that a player loses nothing by words that the game doesn't know. Nor is taking back a
+// slip.
 const remarks_allowed = 8
 
 pub data Line { speaker: Side, words: Text, meaning: Meaning }
@@ -44,23 +45,29 @@ pub type Meeting {
     }
   }
 
-  // A hint counts once in a meeting, whichever farmer drops it.
+  // A hint counts once in a meeting, whichever farmer drops it, unless it has been taken back.
   claim every about: Side, reason: Reason {
-    times_counted(@lines, about, reason)
+    times_standing(@lines, about, reason)
       == if @mind.raised.has(hints.make(@mind.lane, about, reason)) { 1 } else { 0 }
+  }
+
+  // No hint that helped the player is ever taken back so, and that includes a bluff.
+  claim every about: Side, reason: Reason {
+    if (about is :player) == reason.excuses { times_retracted(@lines, about, reason) == 0 }
   }
 
   claim every hint in @mind.raised { hint == hints.make(@mind.lane, hint.about, hint.reason) }
 
-  // The excuse that's open to an answer is the latest line that wasn't small talk.
+  // The excuse that's open to an answer is the latest line that made a point.
   claim @mind.last_excuse == open_excuse(@lines)
+  claim if @mind.last_excuse is some(excuse) { @mind.raised.has(excuse) }
 
-  // No excuse is answered more often than it has counted, which is once at most.
+  // No excuse is answered more often than it stands, which is once at most.
   claim every about: Side, reason: Reason {
     is_open =
       @mind.last_excuse is some(excuse) and excuse.about == about and excuse.reason == reason
     times_answered(@lines, about, reason) + (if is_open { 1 } else { 0 })
-      <= times_counted(@lines, about, reason)
+      <= times_standing(@lines, about, reason)
   }
 
   // Neither farmer answers more than two.
@@ -69,15 +76,43 @@ pub type Meeting {
       and reassurances(@lines, side) <= 2
   }
 
-  // The player has eight remarks, not counting small talk.
+  // The slip that's open to being taken back is the player's latest line that wasn't small talk.
+  claim @mind.last_slip == players_latest(@lines).as_slip()
+  claim if @mind.last_slip?.hint is some(hint) {
+    hint.helps() is :neighbor
+      and @mind.raised.has(hint)
+      and times_answered(@lines, hint.about, hint.reason) == 0
+  }
+
+  // One slip is taken back in a meeting at most.
+  claim retractions(@lines) == if @mind.has_let_one_pass { 1 } else { 0 }
+
+  // The player has eight remarks, not counting small talk or taking back a slip.
   claim @remarks_left
-    == 8 - @lines.count(line => line.speaker is :player and line.meaning is not :nothing)
+    == 8 - @lines.count(
+      line => line.speaker is :player and line.meaning is not (:nothing | :retracts(_))
+    )
 
 pub spec fn times_counted(lines: [Line], about: Side, reason: Reason) -> Int {
   lines.count(
     line => line.meaning is :hints(hint) and hint.about == about and hint.reason == reason
   )
 }
+
+spec fn times_retracted(lines: [Line], about: Side, reason: Reason) -> Int {
+  lines.count(
+    line => line.meaning is :retracts(slip)
+      and slip.hint is some(hint)
+      and hint.about == about
+      and hint.reason == reason
+  )
+}
+
+spec fn times_standing(lines: [Line], about: Side, reason: Reason) -> Int {
+  times_counted(lines, about, reason) - times_retracted(lines, about, reason)
+}
+
+spec fn retractions(lines: [Line]) -> Int { lines.count(line => line.meaning is :retracts(_)) }
 
 spec fn times_answered(lines: [Line], about: Side, reason: Reason) -> Int {
   lines.count(
@@ -89,10 +124,18 @@ spec fn reassurances(lines: [Line], side: Side) -> Int {
   lines.count(line => line.speaker == side and line.meaning is :reassures(_))
 }
 
-// The meaning of the latest line that wasn't small talk.
+// The meaning of the latest line that wasn't small talk, a slip taken back or his reply to that.
 spec fn last_point(lines: [Line]) -> Meaning {
   line = lines.last() else return :nothing
-  if line.meaning is :nothing { last_point(lines[..lines.size - 1]) } else { line.meaning }
+  is_aside = line.meaning is :nothing | :retracts(_) | :lets_it_pass
+  if is_aside { last_point(lines[..lines.size - 1]) } else { line.meaning }
+}
+
+// The meaning of the player's latest line that wasn't small talk.
+spec fn players_latest(lines: [Line]) -> Meaning {
+  line = lines.last() else return :nothing
+  is_aside = line.speaker is :neighbor or line.meaning is :nothing
+  if is_aside { players_latest(lines[..lines.size - 1]) } else { line.meaning }
 }
 
 spec fn open_excuse(lines: [Line]) -> Excuse? {
@@ -145,7 +188,7 @@ pub fn Meeting.new(lane: Lane, is_wary: Bool, has_grudge: Bool, variety: u32) ->
 // Adds two lines: the player's, and Thwaite's reply.
 pub fn Meeting.exchange(edit self, words: Str, reading: Reading, edit ledger: Ledger) {
   require @ending is none and @remarks_left > 0
-  proved require @mind.lead() < 5
+  proved require @mind.is_at_rest()
   claim @lines.size == (old self).lines.size + 2
 
   // The player's line keeps what he made of it then, and he goes by what his own line means.
@@ -157,7 +200,7 @@ pub fn Meeting.exchange(edit self, words: Str, reading: Reading, edit ledger: Le
 
   // He doesn't wave a hint away as a repeat unless it has really been counted.
   claim if @heard().meaning is :repeats(hint) {
-    times_counted((old self).lines, hint.about, hint.reason) == 1
+    times_standing((old self).lines, hint.about, hint.reason) == 1
   }
 
   // A reassurance takes back just what the excuse before it gave.
@@ -172,13 +215,47 @@ pub fn Meeting.exchange(edit self, words: Str, reading: Reading, edit ledger: Le
       and reading.trouble is some(trouble)
       and mind.is_answered_by(excuse, trouble, @mind.lane))
 
+  // The player can take back the latest remark just when it cost points, until one has been.
+  spec latest = players_latest((old self).lines)
+  claim (@heard().meaning is :retracts(_))
+    == (reading.remark is :retraction
+      and latest.points() < 0
+      and retractions((old self).lines) == 0)
+
+  // That returns just the points that it cost, on the same question, and he makes no point in
+  // reply.
+  claim if meaning is :retracts(_) {
+    @mind.hurry == (old self).mind.hurry - latest.points_on(:hurry)
+      and @mind.reversing == (old self).mind.reversing - latest.points_on(:reversing)
+      and @mind.debt == (old self).mind.debt - latest.points_on(:debt)
+  }
+
+  // Its hint is fresh again, and no other is. His answer to it can still be answered.
+  claim if meaning is :retracts(_) {
+    every hint: Hint {
+      @mind.raised.has(hint) == ((old self).mind.raised.has(hint) and latest != :hints(hint))
+    }
+  }
+
+  claim if meaning is :retracts(_) {
+    @mind.answerable_by(:player) == (old self).mind.answerable_by(:player)
+  }
+
+  // Trying to, whether or not it works, never uses up a remark, ends the meeting or loses ground.
+  claim if reading.remark is :retraction {
+    @remarks_left == (old self).remarks_left
+      and @ending is none
+      and @mind.lead() >= (old self).mind.lead()
+  }
+
   // Every call of a favor spends it, and a spent one can't be called, so no favor is called twice.
   claim every deed: Deed {
     calls(@heard(), deed) + calls(@reply(), deed) == spent(ledger, deed) - spent(old ledger, deed)
   }
 
-  // Every remark but small talk uses up time, and somebody backs up when it runs out.
-  claim @remarks_left == (old self).remarks_left - if meaning is :nothing { 0 } else { 1 }
+  // Every other remark but small talk uses up time, and somebody backs up when it runs out.
+  spec takes_time = meaning is not (:nothing | :retracts(_))
+  claim @remarks_left == (old self).remarks_left - if takes_time { 1 } else { 0 }
   claim if @remarks_left == 0 { @ending is not none }
 
   // Nobody has to back up after getting the better of the argument.
@@ -199,13 +276,13 @@ pub fn Meeting.exchange(edit self, words: Str, reading: Reading, edit ledger: Le
   // Otherwise the player backs up just when still 5 behind after the remark, or out of time and not
   // ahead.
   spec lead = (old self).mind.lead() + meaning.points()
-  claim if meaning is not :nothing and remark is not (:demand | :offer) {
+  claim if takes_time and remark is not (:demand | :offer) {
     (@ending == :prevails) == (lead <= -5 or (@remarks_left == 0 and lead <= 0))
   }
 
   // He never sits on while 5 behind. With time left, he doesn't give way while he has a hint that
   // would leave him less than 5 behind.
-  claim if @ending is none { @mind.lead() < 5 }
+  claim if @ending is none { @mind.lead() < 5 and @mind.is_at_rest() }
   claim if @ending == :gives_way and @remarks_left > 0 {
     every hint in hints.available(@mind.lane, :neighbor) {
       @mind.raised.has(hint) or lead + Meaning.hints(hint).points() >= 5
@@ -224,11 +301,44 @@ pub fn Meeting.exchange(edit self, words: Str, reading: Reading, edit ledger: Le
   claim if @reply().meaning is :reassures(_) { could_answer and lead > 0 }
 
   heard = @mind.hear(reading, ledger)
+  prove if heard is :retracts(slip) { latest.as_slip() == slip }
+  prove if heard is :retracts(_) {
+    heard.points_on(:hurry) == -latest.points_on(:hurry)
+      and heard.points_on(:reversing) == -latest.points_on(:reversing)
+      and heard.points_on(:debt) == -latest.points_on(:debt)
+  }
+
+  prove if heard is :repeats(hint) { times_standing(@lines, hint.about, hint.reason) == 1 }
   @record(Line { speaker: :player, words, meaning: heard }, edit ledger)
 
+  prove @mind.lead() == lead
+  prove (heard is :demands) == (remark is :demand) and (heard is :offers) == (remark is :offer)
+  prove if heard is :offers { lead == (old self).mind.lead() }
+  prove if takes_time { @mind.last_slip == heard.as_slip() }
+  prove if takes_time and @mind.answerable_by(:neighbor) is some(excuse) {
+    heard == :hints(excuse) and heard.points() == excuse.weight
+  }
+
+  prove (takes_time and @remarks_left > 0 and @mind.answerable_by(:neighbor) is not none)
+    == could_answer
+  spec before_reply = @mind
   reply = tactics.reply(@mind, ledger, heard, is_time_up: @remarks_left == 0)
+  prove if heard is :retracts(_) { reply is :lets_it_pass }
+  prove if reply is :lets_it_pass {
+    reply.points_on(:hurry) == 0
+      and reply.points_on(:reversing) == 0
+      and reply.points_on(:debt) == 0
+  }
+
   his_words = voice.say(reply, Int(@variety) + @lines.size / 2)
   @record(Line { speaker: :neighbor, words: his_words, meaning: reply }, edit ledger)
+  prove @mind.last_slip == before_reply.last_slip
+  prove if reply is not :ends(_) { @mind.lead() < 5 }
+  prove if takes_time and @mind.last_slip is some(slip) { @mind.lead() + slip.cost < 5 }
+  prove if takes_time and @mind.last_excuse is some(excuse) { not before_reply.raised.has(excuse) }
+  prove if takes_time and @mind.last_slip?.hint is some(hint) { before_reply.raised.has(hint) }
+  prove if reply is not :ends(_) { @mind.is_at_rest() }
+  prove @heard().meaning == heard and @reply().meaning == reply
   if reply is :ends(ending) { @ending = ending }
 }
 
@@ -244,13 +354,65 @@ fn Meeting.record(edit self, take line: Line, edit ledger: Ledger) {
     @mind.answerable_by(line.speaker) == excuse
   }
 
+  proved require if line.meaning is :retracts(slip) {
+    line.speaker is :player and @mind.retractable() == slip and @mind.is_at_rest()
+  }
+
   proved require if line.speaker is :neighbor {
     line.meaning is not :demands and line.meaning.points() <= 0 and is_honest(line, @mind.lane)
+  }
+
+  claim @lines == (old self).lines + [line] and @ending == (old self).ending
+  claim @remarks_left
+    == (old self).remarks_left
+      - if line.speaker is :player and line.meaning.is_remark() { 1 } else { 0 }
+  claim @mind.lead() == (old self).mind.lead() + line.meaning.points()
+  claim @mind.hurry == (old self).mind.hurry + line.meaning.points_on(:hurry)
+  claim @mind.reversing == (old self).mind.reversing + line.meaning.points_on(:reversing)
+  claim @mind.debt == (old self).mind.debt + line.meaning.points_on(:debt)
+  claim every deed: Deed {
+    calls(line, deed) == spent(ledger, deed) - spent(old ledger, deed)
   }
 
   // A favor is called in only once, so it stays spent even if the line is later taken back.
   if line.meaning is :calls_in(favor) { ledger.call_in(favor) }
   if line.speaker is :player and line.meaning.is_remark() { @remarks_left -= 1 }
+  spec meaning = line.meaning
   @mind.absorb(line.speaker, line.meaning)
   @lines.push(line)
+
+  prove every about: Side, reason: Reason {
+    times_counted(@lines, about, reason)
+      == times_counted((old self).lines, about, reason)
+        + if meaning == :hints(hints.make(@mind.lane, about, reason)) { 1 } else { 0 }
+  }
+
+  prove every about: Side, reason: Reason {
+    times_retracted(@lines, about, reason)
+      == times_retracted((old self).lines, about, reason)
+        + if meaning is :retracts(slip) and slip.hint == hints.make(@mind.lane, about, reason) {
+          1
+        } else {
+          0
+        }
+  }
+
+  prove every about: Side, reason: Reason {
+    times_answered(@lines, about, reason)
+      == times_answered((old self).lines, about, reason)
+        + if meaning is :reassures(excuse) and excuse.about == about and excuse.reason == reason {
+          1
+        } else {
+          0
+        }
+  }
+
+  // A slip that's taken back had counted, and wasn't answered or open to an answer.
+  prove if meaning is :retracts(slip) and slip.hint is some(hint) {
+    times_standing((old self).lines, hint.about, hint.reason) == 1
+      and times_answered((old self).lines, hint.about, hint.reason) == 0
+      and not (@mind.last_excuse is some(excuse)
+        and excuse.about == hint.about
+        and excuse.reason == hint.reason)
+  }
 }

@@ -29,7 +29,21 @@ pub spec fn Mind.is_new(self, hint: Hint) -> Bool {
   hint == hints.make(@lane, hint.about, hint.reason) and not @raised.has(hint)
 }
 
+// How things stand whenever it's the player's turn. He is less than 5 behind, and would be if the
+// last slip were taken back. He has answered that slip, so it isn't itself the excuse that's open.
+pub spec fn Mind.is_at_rest(self) -> Bool {
+  slip = @last_slip else return @lead() < 5
+  is_open = @last_excuse is some(excuse) and slip.hint == excuse
+  @lead() + slip.cost < 5 and not is_open
+}
+
 pub fn Mind.absorb(edit self, speaker: Side, meaning: Meaning) {
+  claim every hint: Hint {
+    is_taken_back = meaning is :retracts(slip) and slip.hint == hint
+    @raised.has(hint)
+      == (meaning == :hints(hint) or ((old @raised).has(hint) and not is_taken_back))
+  }
+
   @hurry += meaning.points_on(:hurry)
   @reversing += meaning.points_on(:reversing)
   @debt += meaning.points_on(:debt)
@@ -165,6 +179,10 @@ pub fn Mind.interpret(self, remark: Remark, ledger: Ledger) -> Meaning {
   claim if result is :harps_on(favor) { remark == :favor(favor) and not ledger.is_open(favor) }
   claim if remark is :favor(favor) and ledger.is_open(favor) { result == :calls_in(favor) }
   claim if remark is :favor(favor) and not ledger.is_open(favor) { result == :harps_on(favor) }
+
+  // Only a line that asks to takes back a slip.
+  claim (result is :retracts(_)) == (remark is :retraction and @retractable() is not none)
+  claim if result is :retracts(slip) { @retractable() == slip }
 
   // He never reads a demand or an offer into a remark on some other topic.
   claim (result is :demands) == (remark is :demand)

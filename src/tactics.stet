@@ -26,7 +26,31 @@ pub fn reply(mind: Mind, ledger: Ledger, heard: Meaning, is_time_up: Bool) -> Me
 
   // He answers anything but small talk, and he doesn't just sit there if he's behind.
   claim (result is :nothing) == (heard is :nothing)
+  claim (result is :lets_it_pass) == (heard is :retracts(_))
   claim if result is :stalls { mind.lead() <= 0 }
+
+  // How a meeting ends.
+  spec is_sideways = heard is not (:nothing | :retracts(_) | :demands | :offers)
+  claim (result == :ends(:is_offended)) == (heard is :demands)
+  claim (result == :ends(:is_obliged)) == (heard is :offers and mind.lead() >= 0)
+  claim if is_sideways {
+    (result == :ends(:prevails)) == (mind.lead() <= -5 or (is_time_up and mind.lead() <= 0))
+  }
+
+  claim if result == :ends(:gives_way) { is_sideways and mind.lead() > 0 }
+  claim if result == :ends(:gives_way) and not is_time_up {
+    mind.answerable_by(:neighbor) is none and every hint in hints.available(mind.lane, :neighbor) {
+      mind.raised.has(hint) or mind.lead() + Meaning.hints(hint).points() >= 5
+    }
+  }
+
+  // What he says instead.
+  claim result.points() <= 0
+  claim if result is :hints(_) | :calls_in(_) { mind.lead() + result.points() < 5 }
+  claim if result is :reassures(_) { mind.lead() > 0 and not is_time_up }
+  claim if is_sideways and not is_time_up and mind.answerable_by(:neighbor) is some(excuse) {
+    if excuse.weight >= 2 and mind.lead() > 0 { result is :reassures(_) }
+  }
 
   lead = mind.lead()
   if heard is :nothing { return :nothing }

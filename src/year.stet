@@ -33,6 +33,7 @@ pub unique type Year {
 
   // Thwaite never sits on while 5 behind, so taking back the next excuse always saves him.
   claim if @meeting.ending is none { @meeting.mind.lead() < 5 }
+  claim if @meeting.ending is none { @meeting.mind.is_at_rest() }
 
   // No line drops out of that count, or is revised, when one meeting gives way to the next.
   claim every method { continues(@transcript(), (old self).transcript()) }
