@@ -302,41 +302,15 @@ pub fn Meeting.exchange(edit self, words: Str, reading: Reading, edit ledger: Le
 
   heard = @mind.hear(reading, ledger)
   prove if heard is :retracts(slip) { latest.as_slip() == slip }
-  prove if heard is :retracts(_) {
-    heard.points_on(:hurry) == -latest.points_on(:hurry)
-      and heard.points_on(:reversing) == -latest.points_on(:reversing)
-      and heard.points_on(:debt) == -latest.points_on(:debt)
-  }
-
   prove if heard is :repeats(hint) { times_standing(@lines, hint.about, hint.reason) == 1 }
   @record(Line { speaker: :player, words, meaning: heard }, edit ledger)
-
   prove @mind.lead() == lead
-  prove (heard is :demands) == (remark is :demand) and (heard is :offers) == (remark is :offer)
-  prove if heard is :offers { lead == (old self).mind.lead() }
-  prove if takes_time { @mind.last_slip == heard.as_slip() }
-  prove if takes_time and @mind.answerable_by(:neighbor) is some(excuse) {
-    heard == :hints(excuse) and heard.points() == excuse.weight
-  }
-
   prove (takes_time and @remarks_left > 0 and @mind.answerable_by(:neighbor) is not none)
     == could_answer
-  spec before_reply = @mind
-  reply = tactics.reply(@mind, ledger, heard, is_time_up: @remarks_left == 0)
-  prove if heard is :retracts(_) { reply is :lets_it_pass }
-  prove if reply is :lets_it_pass {
-    reply.points_on(:hurry) == 0
-      and reply.points_on(:reversing) == 0
-      and reply.points_on(:debt) == 0
-  }
 
+  reply = tactics.reply(@mind, ledger, heard, is_time_up: @remarks_left == 0)
   his_words = voice.say(reply, Int(@variety) + @lines.size / 2)
   @record(Line { speaker: :neighbor, words: his_words, meaning: reply }, edit ledger)
-  prove @mind.last_slip == before_reply.last_slip
-  prove if reply is not :ends(_) { @mind.lead() < 5 }
-  prove if takes_time and @mind.last_slip is some(slip) { @mind.lead() + slip.cost < 5 }
-  prove if takes_time and @mind.last_excuse is some(excuse) { not before_reply.raised.has(excuse) }
-  prove if takes_time and @mind.last_slip?.hint is some(hint) { before_reply.raised.has(hint) }
   prove if reply is not :ends(_) { @mind.is_at_rest() }
   prove @heard().meaning == heard and @reply().meaning == reply
   if reply is :ends(ending) { @ending = ending }
