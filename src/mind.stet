@@ -180,7 +180,7 @@ pub fn Mind.interpret(self, remark: Remark, ledger: Ledger) -> Meaning {
   claim if remark is :favor(favor) and ledger.is_open(favor) { result == :calls_in(favor) }
   claim if remark is :favor(favor) and not ledger.is_open(favor) { result == :harps_on(favor) }
 
-  // Only a line that asks to takes back a slip.
+  // A slip is taken back only when the player asks, and only while it can be.
   claim (result is :retracts(_)) == (remark is :retraction and @retractable() is not none)
   claim if result is :retracts(slip) { @retractable() == slip }
 
