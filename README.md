@@ -87,31 +87,94 @@ These are the limit of his reading. He's known to mishear them, and others like 
 
 ## What's proved, and what's only tested
 
-The proofs are about meanings. Getting from your words to a topic, and from a meaning to his words
-or a translation, is only tested.
+The proofs start from what he hears in your line, and stop at what he means by his reply. So the
+rules below hold even when he mishears you, and they don't say that he heard you right. In them, a
+silence counts as a remark, but small talk and taking back a slip don't.
 
-| Proved | Only tested |
-|-|-|
-| No line of Thwaite's has the meaning of an outright demand, and each is one of the wordings of its own meaning. | That no wording is a request. Every sentence has to be a plain statement with no word of wanting or moving, or be on a list that somebody has read. |
-| His hints, reassurances and favors never help you, and he's never given one to put into words that would. | That each wording fits its translation. [The phrasebook](src/golden/phrasebook.txt) has every pair, and a change to either fails until it's copied there. |
-| His hints are true of the lane, and a false one of yours never counts for you. What he reads into your talk of the weather, a load, the hill or a cab is true of the lane too. How well you reverse is only opinion, he takes your hurry on trust until he's wary, and weather can be a threat without being today's. | That the lane you're shown is that lane, and which hint or favor he picks. |
-| Your line keeps the meaning that he gave it then, and no line is revised later. The hint he hears is about the farmer and the topic of your remark. | Finding that farmer and topic in your words. That every line is reprinted above its translation, and that each translation names the right farmer, reason, load and favor. All of those are tried. |
-| His reckoning is exactly the sum of the lines' meanings. A hint is worth 1 to 3 points to the farmer that it helps, and counts once in a meeting unless you take it back. A fib or a spent favor costs you 1. | Which hints are excuses, and that the printed scores add up. Only some hints' and favors' exact worth is tested. |
-| A reassurance takes back just the points, on the same question, of the other farmer's excuse in the last line that wasn't small talk, a slip being taken back or his reply to that. No excuse is answered twice, and neither of you answers more than two in a meeting. While you have one left, your line is one just when it's recognized as making light of that excuse's trouble. Otherwise he hears its ordinary remark. | Recognizing the kind words, the trouble and whose it is, and that a named favor comes first. |
-| With time and a reassurance left, he always answers an excuse of yours that was worth 2 or more and left you ahead, and never one that didn't leave you ahead. | That he answers one worth 1 only if he would otherwise back up. |
-| A line that's recognized as taking something back does so just when your latest remark cost you points and you've taken back none in this meeting. Otherwise it's small talk. It returns just those points, on the same question, and never uses up a remark or ends the meeting. That remark's hint is fresh again, no other is, and you can reassure him about just what you could before. | Recognizing the line, and what's printed for it. |
-| No favor is called in twice, by either farmer, in a whole run of the game. One is spent just when a line has called it in, and your line calls one in only if it's heard as a remark about that favor. | That a line is heard so only if it brings a favor up. |
-| What either farmer's tally says he's owed is what the other's says he owes. A favor never changes hands, and only an offer made while level or ahead earns a new one. | That the printed tallies and lists match the favors in the printed conversations. |
-| A remark that's recognized as being about the weather is always taken as a hint, a repeat of one that has counted, or a reassurance. | Recognizing it. That goes by a list of words, so an unusual phrase can pass as small talk. |
-| Somebody backs up by your eighth remark, not counting small talk or taking back a slip. Unless you offered or asked outright, it's never the one who was ahead in his reckoning. | That you're taken to have offered or asked only if you plainly did, and that careful play usually wins. |
-| You back up if you're still 5 behind after any remark but small talk or taking back a slip, and otherwise only if you offered, asked, or ran out of time without being ahead. He never sits on while 5 behind. With time left, he never gives way while a hint of his that hasn't come up yet would leave him less than 5 behind, or while he could reassure you. His hints are all the true ones that help him, but for saying that you're idle or enjoying the day, or that he's clumsy. | Which of those hints he drops, and when he's willing to spend a favor instead. |
-| A demand loses the meeting, and starts you 2 behind in each later one. He's wary just when he has believed in your hurry on a day when you had no errand. | That a year has four meetings and one free day, and what you're told of the outcome. |
-| A line that's recognized as asking for the list, the scene or the help never becomes part of the conversation, which is where favors, points and time are spent. | Recognizing it, whatever its capitals and closing marks, and that the conversation goes on just as if you hadn't asked. |
+### Proved
 
-The proofs don't rule out a crash. A few things are checked as the game runs, and would stop it: the
-two gates are at different distances, nobody speaks once a meeting has ended, a meeting is settled
-only when it has ended, no deed is done twice, only an excuse is answered, and no demand, offer,
-silence or taking back is also read as a reassurance.
+**What he says**
+- He never means an outright demand, and every line of his is one of the set wordings for what he
+  means.
+- Nothing that he says gains you a point.
+- His hints are true of the lane. Here and below, a gate is near if it's under 100 yards back,
+  weather can be a threat without being today's, and how well you reverse is only opinion.
+
+**What he makes of your remarks**
+- A line keeps the meaning that he gave it at the time.
+- The hint that he draws is about the farmer and the topic that he heard. If you only mention the
+  weather, a load, the hill or a cab, it's also true of the lane.
+- A remark on the weather is never small talk. It's a hint, a repeat or a reassurance.
+- A false hint never counts for you, except that he takes your hurry on trust. He stops trusting it
+  just when he has believed it at an earlier meeting where you had no appointment.
+- Asking for the list of favors, the scene or the help is never part of the conversation, so it
+  costs no favor, point or time.
+
+**The score**
+- His reckoning is exactly the sum of the lines' points.
+- A hint is worth 1 to 3 points, and counts once in a meeting unless you take it back.
+- A claim that he doesn't believe, or raking up a spent favor, costs you 1.
+
+**Reassurances**
+- A reassurance takes back just the points that the other farmer's excuse gave, on the same question.
+  It has to be the next remark after that excuse.
+- No excuse is answered twice, and neither of you answers more than two in a meeting.
+- While you have one left, your line reassures him just when he hears it make light of the trouble
+  in that excuse. Otherwise he reads it like any other line.
+- With time and a reassurance left, he always answers an excuse of yours that was worth 2 or more
+  and left you ahead. He never answers one that didn't leave you ahead.
+
+**Taking back a slip**
+- It works just when your latest remark cost you points, the meeting is still going on, and you've
+  taken back nothing else in it. During a meeting, any other try is small talk.
+- It returns just those points, on the same question, and never uses up a remark or ends the meeting.
+- The slip's hint is fresh again, and no other is. You can reassure him about just what you could
+  before.
+
+**Favors**
+- No favor is called in twice in a game, by either of you.
+- A favor is spent just when a line has called it in, even a line that you then take back. Your line
+  calls one in only if he hears it as being about that favor.
+- What either tally says is owed is what the other says is owing.
+- A favor never changes hands, and only an offer made while you're level or ahead earns a new one.
+
+**Who backs up**
+- Somebody backs up by your eighth remark. Unless you offered or asked outright, it's never the one
+  who's ahead.
+- You back up just when you offer, ask outright, are still 5 or more behind after a remark, or run
+  out of time without being ahead.
+- Asking outright also starts you 2 behind in each later meeting.
+- He never sits on while 5 or more behind.
+- With time left, he never gives way while he could reassure you, or while an unused hint would leave
+  him less than 5 behind. That means any true hint that helps him, except that you're idle, that
+  you're enjoying the day, or that he's no good at reversing.
+
+### Only tested
+
+- **All of his reading of your words.** That's a line's topic, whose thing it's about, and whether
+  it's a demand, an offer, a favor, kind words, taking something back or a command. It goes by lists
+  of words, so an unusual phrase can be misheard, or pass as small talk.
+- **That none of his wordings is a request.** Each sentence has to be a plain statement with no word
+  of wanting or moving, or be on a list that somebody has read.
+- **That each wording fits its translation.** [The phrasebook](src/golden/phrasebook.txt) has every
+  pair, and a change to either fails a test until it's copied there.
+- **Everything that's printed.** That's the scene, the scores, the tallies and lists of favors, the
+  outcome, and that every line is reprinted above the right translation.
+- **Which farmer each kind of hint helps,** and so which hints are excuses. The exact worth of a hint
+  or a favor is tested only for some.
+- **The rest of his choices.** That's which hint or favor he picks, when he's willing to spend a
+  favor, and that he answers an excuse worth 1 only if he would otherwise back up.
+- **The shape of a game.** A year has four meetings and one day with no appointment, play goes on
+  after a command as if you hadn't typed it, and careful play usually wins.
+
+### Checked as the game runs
+
+The proofs don't rule out a crash. The game would stop if any of these failed:
+- The two gates are at different distances.
+- Nobody speaks once a meeting has ended, and a meeting is settled only when it has.
+- The same favor is never done twice.
+- Only an excuse is answered with a reassurance, and a demand, an offer, a silence or taking back a
+  slip is never also read as one.
 
 ## The code
 
