@@ -76,3 +76,83 @@ README.md or NOTES.md allows each of these, but a player could be hurt by it.
   wait, but your lambs can wait." is about the dog, and the chance is lost.
 - **"No you can wait", with no comma, makes his case.** With `--seed 2` it's translated "You have
   somewhere to be", 2 to him, where "No, you can wait" is 2 to me.
+
+## 2027-01-07, a second look, at 4afe664
+
+I looked where the review above didn't, with about 500 more lines through the built game: reversals
+recalled in later months, two favors in a line, the weather, loads, his clothes, a knack for
+reversing, negatives and other apostrophes. I also said the scene's own sentences back to him for
+every load and sky, answered 82 of his weather excuses in all four months, and tried a real terminal,
+Ctrl-D, the prompt between meetings, a full disk and a folder as input.
+
+Nothing crashed, and I saw no fault in the scenes, his replies or the year's ending. The bugs are
+again in how he reads a line, and none is in the list above. Each input is the first remark with
+`--seed 1` unless it says otherwise. "Give way" means "After you." and then Enter.
+
+### Bugs, worst first
+
+**1. The wrong reversal is called in, and spent.** Give way in April and in July. In September, "I
+backed up last time." and "I backed up in the summer." should each call in July. Each is translated
+"You owe me for backing up in April.", and "Remember April?" is then raking it up, 1 to him, though I
+never mentioned April. (Two tests in src/reminders.tests expect April for "last time".)
+
+It also lets me plead one reversal twice. Give way in April, say "Remember April?" in July, and give
+way again. In September, "I backed up in the spring." names a spent favor, so it should cost 1. It
+gains 3 as "You owe me for backing up in July.", and July leaves the list.
+
+**2. Plainly recalling a reversal makes his case.** Give way in April, when my gate is 600 yards back.
+In July, any of these:
+- "I backed up 600 yards for you in April."
+- "I backed up into the gateway for you in April."
+
+Each names the favor, which NOTES.md puts before a gate, so it should be 3 to me, as "I backed up for
+you in April." is. Each is translated "There's a gate right behind me. I could be in it by now.
+[reversing: 2 to him]". "Didn't I back up in April?" is "I'm no good at reversing.", and "I backed up
+all that way for you in April." is small talk.
+
+**3. Praise or blame of something else is weather if it ends in "today".** NOTES.md says that it isn't.
+"Nice to see you today.", "Lovely to see you this morning." and "You look fine today." should be small
+talk, as "Nice to see you." is. Each is translated "I'm enjoying this. I have all day to reverse in.
+[hurry: 2 to him]". The other way round, "My back is bad today." and "Prices were terrible today." are
+"I have no cab. I need to get home first. [hurry: 2 to you]", and "Looks like rain." is then a repeat.
+
+**4. Saying that he isn't going anywhere says that he's in a hurry.** With `--seed 2` he's in slippers.
+"Not going anywhere?", "You're not going anywhere special, are you?" and "I see you're not wearing a
+tie." should be 2 to me, as "You're not in a hurry." is, since NOTES.md says that a negative turns a
+hurry around. Each is translated "You have somewhere to be. You're in more of a hurry. [hurry: 2 to
+him]". So is "I'm not going anywhere.", which isn't about him at all.
+
+**5. Insisting on my hurry says that I have none.** The vet is due, and each of these should be 2 to me:
+- "I'm in a hurry if you don't mind."
+- "I'm in a hurry or I wouldn't mention it."
+- "I don't mind telling you I'm in a hurry."
+- "I've never been in such a hurry."
+
+None denies the hurry. Each is translated "I have nothing better to do than reverse. [hurry: 2 to
+him]", while "I'm in a hurry, if you don't mind." is heard rightly.
+
+**6. Remarks on reversing are heard as their opposites.** Each of these should be 1 to me, and is 1 to
+him:
+- "You'd have no trouble reversing." and "No one reverses better than you." are translated "You're no
+  good at reversing." "Nobody reverses better than you." is heard rightly.
+- "Well I reverse like a drunk." and "My clutch is going as well." are translated "I'm the better
+  reverser, so it falls to me." Without "Well" or "as well", both are heard rightly.
+
+**7. An apostrophe typed as `´`, `‘` or a backtick loses the negative.** "I don´t owe you anything."
+should be small talk, as it is with `'` or `’`. It's translated "I owe you for the loan of the baler.
+[debt: 2 to him]", and the baler is spent for the year. "I can´t sit here all day." is "I have nothing
+better to do than reverse."
+
+### For the owner to decide
+
+README.md or NOTES.md allows each of these, but a player could be hurt by it.
+
+- **Of two favors in a line, he may pick the one that I waved away.** "Never mind the ladder, how's
+  that calf?" calls in the ladder, 2 to him, and so does "How's that calf? Thanks again for the
+  ladder." Yet "Never mind the baler, what about the ram?" calls in the ram. No rule says which wins.
+- **Remarks on the scene spend favors.** With `--seed 3`, "There's a ditch behind me." costs 3 for the
+  tow, and "The meadow is flooded." costs 2 for the wedding.
+- **The hill is lost if I say where it leads,** since a gate comes first. With `--seed 4`, "It's a
+  steep hill behind me." is 3 to me, but "It's uphill to my gate." is 2 to him.
+- **Regretting the sun is enjoying the day.** In the rain, "The sun's gone in.", "We could do with some
+  sun." and "I doubt it'll stay dry today." are each 2 to him.
